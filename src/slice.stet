@@ -1,0 +1,144 @@
+// A slice is a share of the number line: the identity half of an interval tree clock.
+import ./point { Point }
+
+pub type Slice = empty | whole | halves(Slice, Slice)
+
+// Every claim about a slice is in terms of the points that it has.
+pub spec fn has_point(slice: Slice, point: Point) -> Bool {
+  match slice {
+    :empty => false
+    :whole => true
+    :halves(left, right) =>
+      has_point(if point.is_in_right_half() { right } else { left }, point.within_half())
+  }
+}
+
+pub spec fn are_apart(a: Slice, b: Slice) -> Bool {
+  every point: Point { not (has_point(a, point) and has_point(b, point)) }
+}
+
+pub spec fn is_union(both: Slice, a: Slice, b: Slice) -> Bool {
+  every point: Point {
+    has_point(both, point) == (has_point(a, point) or has_point(b, point))
+  }
+}
+
+// A tidy slice is written in its shortest form. Every slice that's made here from tidy ones is
+// tidy.
+pub spec fn is_tidy(slice: Slice) -> Bool {
+  :halves(left, right) = slice else return true
+  is_tidy(left) and is_tidy(right) and (left != right or left is :halves(_, _))
+}
+
+// Puts two halves side by side, and merges them if they're both empty or both whole.
+fn from_halves(take left: Slice, take right: Slice) -> Slice {
+  claim every point: Point {
+    has_point(result, point) == has_point(:halves(old left, old right), point)
+  }
+
+  claim if is_tidy(old left) and is_tidy(old right) { is_tidy(result) }
+
+  if left is :empty and right is :empty { return :empty }
+  if left is :whole and right is :whole { return :whole }
+  :halves(left, right)
+}
+
+pub fn Slice.has(self, point: Point) -> Bool {
+  claim result == has_point(self, point)
+
+  match self {
+    :empty => false
+    :whole => true
+    :halves(left, right) => if point.is_in_right_half() {
+      right.has(point.within_half())
+    } else {
+      left.has(point.within_half())
+    }
+  }
+}
+
+// Returns the slice's lowest point, or none if it's empty.
+pub fn Slice.first_point(self) -> Point? {
+  claim if result is some(first) { has_point(self, first) }
+  claim if result is none {
+    every point: Point { not has_point(self, point) }
+  }
+
+  match self {
+    :empty => none
+    :whole => :start
+    :halves(left, right) => {
+      if left.first_point() is some(first) { return first.in_left_half() }
+      :right(try right.first_point())
+    }
+  }
+}
+
+pub fn Slice.union(self, other: Slice) -> Slice {
+  claim is_union(result, self, other)
+  claim if is_tidy(self) and is_tidy(other) { is_tidy(result) }
+
+  match self {
+    :empty => other
+    :whole => :whole
+    :halves(left, right) => match other {
+      :empty => self
+      :whole => :whole
+      :halves(other_left, other_right) =>
+        from_halves(left.union(other_left), right.union(other_right))
+    }
+  }
+}
+
+// Returns the part to keep, which has the slice's first point, and the part to give away.
+pub fn Slice.split(self) -> (Slice, Slice) {
+  claim is_union(self, result.0, result.1)
+  claim are_apart(result.0, result.1)
+
+  // A slice can always be split again, however small it is.
+  claim if is_tidy(self) and self is not :empty {
+    is_tidy(result.0) and is_tidy(result.1) and result.0 is not :empty and result.1 is not :empty
+  }
+
+  match self {
+    :empty => (:empty, :empty)
+    :whole => (:halves(:whole, :empty), :halves(:empty, :whole))
+    :halves(:empty, right) => {
+      (kept, given) = right.split()
+      (:halves(:empty, kept), :halves(:empty, given))
+    }
+    :halves(left, :empty) => {
+      (kept, given) = left.split()
+      (:halves(kept, :empty), :halves(given, :empty))
+    }
+    :halves(left, right) => (:halves(left, :empty), :halves(:empty, right))
+  }
+}
+
+// Returns the fraction of the number line that the slice covers, rounded to a float.
+pub fn Slice.share(self) -> F64 {
+  match self {
+    :empty => 0.0
+    :whole => 1.0
+    :halves(left, right) => (left.share() + right.share()) / 2.0
+  }
+}
+
+// Lists the slice's intervals in order, each by the binary digits that all its points begin with.
+// So "0.01*" runs from a quarter up to a half, and "0.*" is the whole line.
+pub fn Slice.intervals(self) -> List<Text> {
+  var intervals = List<Text>()
+  @add_intervals("0.", edit intervals)
+  intervals
+}
+
+fn Slice.add_intervals(self, digits: Str, edit intervals: List<Text>) {
+  match self {
+    :empty => {}
+    :whole => intervals.push("{digits}*")
+    :halves(left, right) => {
+      left.add_intervals("{digits}0", edit intervals)
+      right.add_intervals("{digits}1", edit intervals)
+    }
+  }
+}
