@@ -20,7 +20,12 @@ test "an empty slice has no points" {
   expect Slice.empty.intervals().is_empty() and Slice.empty.share() == 0.0
 }
 
-test "parts that come back in any order make the whole line again" (splits: [u8], joins: [u8]) {
+type Choices = List<u8> where it.size <= 100
+
+test "parts that come back in any order make the whole line again" (
+  splits: Choices,
+  joins: Choices,
+) {
   var parts: List<Slice> = [:whole]
   for choice in splits {
     at = Int(choice) % parts.size
