@@ -4,6 +4,7 @@
 // This follows "Interval Tree Clocks" by Almeida, Baquero and Fonte (2008). The trees have the
 // same shape as theirs, but each leaf holds its whole count, and not an offset from its parent's.
 import ./point { Point }
+import ./slice { Slice, has_point }
 
 pub type TreeClock = flat(Int) | halves(TreeClock, TreeClock)
 
@@ -25,6 +26,24 @@ pub spec fn is_at_most(a: TreeClock, b: TreeClock) -> Bool {
 pub spec fn is_maximum(top: TreeClock, a: TreeClock, b: TreeClock) -> Bool {
   every point: Point {
     count_at(top, point) == max(count_at(a, point), count_at(b, point))
+  }
+}
+
+// Whether `a` has a higher count than `b` somewhere in the slice.
+pub spec fn is_ahead(a: TreeClock, b: TreeClock, slice: Slice) -> Bool {
+  any point: Point {
+    has_point(slice, point) and count_at(a, point) > count_at(b, point)
+  }
+}
+
+// No count has fallen, and those outside the slice are as they were.
+pub spec fn is_raised_within(now: TreeClock, was: TreeClock, slice: Slice) -> Bool {
+  every point: Point {
+    if has_point(slice, point) {
+      count_at(now, point) >= count_at(was, point)
+    } else {
+      count_at(now, point) == count_at(was, point)
+    }
   }
 }
 
@@ -87,8 +106,132 @@ pub fn TreeClock.merge(self, other: TreeClock) -> TreeClock {
   from_halves(@left().merge(other.left()), @right().merge(other.right()))
 }
 
+// Whether this clock has seen something happen in the slice that `other` hasn't.
+pub fn TreeClock.is_ahead_of(self, other: TreeClock, slice: Slice) -> Bool {
+  claim result == is_ahead(self, other, slice)
+
+  proof halves_of(self)
+  proof halves_of(other)
+  proof slice_halves(slice)
+  match slice {
+    :empty => false
+    :whole => not @is_covered_by(other)
+    :halves(left, right) =>
+      @left().is_ahead_of(other.left(), left) or @right().is_ahead_of(other.right(), right)
+  }
+}
+
+proof fn slice_halves(slice: Slice) {
+  claim if slice is :halves(left, right) {
+    (every point: Point { has_point(left, point) == has_point(slice, :left(point)) })
+      and every point: Point { has_point(right, point) == has_point(slice, :right(point)) }
+  }
+}
+
+fn TreeClock.highest(self) -> Int {
+  claim every point: Point { count_at(self, point) <= result }
+
+  match self {
+    :flat(count) => count
+    :halves(left, right) => max(left.highest(), right.highest())
+  }
+}
+
+fn TreeClock.lowest(self) -> Int {
+  match self {
+    :flat(count) => count
+    :halves(left, right) => min(left.lowest(), right.lowest())
+  }
+}
+
+// Raises counts in the owner's slice to match their neighbors, so that branches merge. The paper
+// calls this "fill".
+pub fn TreeClock.simplify(self, owned: Slice) -> TreeClock {
+  claim is_raised_within(result, self, owned)
+  claim leaf_count(result) <= leaf_count(self)
+  claim if owned is :whole { leaf_count(result) == 1 }
+
+  :halves(left, right) = self else return self
+  match owned {
+    :empty => self
+    :whole => :flat(@highest())
+    :halves(:whole, owned_right) => {
+      neighbor = right.simplify(owned_right)
+      from_halves(:flat(max(left.highest(), neighbor.lowest())), neighbor)
+    }
+    :halves(owned_left, :whole) => {
+      neighbor = left.simplify(owned_left)
+      from_halves(neighbor, :flat(max(right.highest(), neighbor.lowest())))
+    }
+    :halves(owned_left, owned_right) =>
+      from_halves(left.simplify(owned_left), right.simplify(owned_right))
+  }
+}
+
+// A clock with one interval raised. The cost is the branches that this added, and then its depth.
+type Growth { clock: TreeClock, cost: (Int, Int) }
+
+// Raises the interval of the slice that costs least, or returns none if the slice is empty.
+fn TreeClock.grow(self, owned: Slice) -> Growth? {
+  claim if result is some(growth) {
+    is_raised_within(growth.clock, self, owned) and is_ahead(growth.clock, self, owned)
+  }
+
+  claim if result is none {
+    every point: Point { not has_point(owned, point) }
+  }
+
+  proof slice_halves(owned)
+  match owned {
+    :empty => none
+    :whole => Growth { clock: :flat(@highest() + 1), cost: (0, 0) }
+    :halves(owned_left, owned_right) => {
+      added = if self is :flat(_) { 1 } else { 0 }
+      in_left = @left().grow(owned_left)
+      in_right = @right().grow(owned_right)
+      if in_left is some(left) and not (in_right is some(right) and right.cost < left.cost) {
+        return Growth {
+          clock: from_halves(left.clock, @right()),
+          cost: (left.cost.0 + added, left.cost.1 + 1),
+        }
+      }
+
+      right = try in_right
+      Growth {
+        clock: from_halves(@left(), right.clock),
+        cost: (right.cost.0 + added, right.cost.1 + 1),
+      }
+    }
+  }
+}
+
+// Records a new event in the owner's slice, by simplifying the tree if it can. Returns none if the
+// slice is empty.
+pub fn TreeClock.advance(self, owned: Slice) -> TreeClock? {
+  claim if result is some(next) {
+    is_raised_within(next, self, owned) and is_ahead(next, self, owned)
+  }
+
+  claim if result is none {
+    every point: Point { not has_point(owned, point) }
+  }
+
+  simpler = @simplify(owned)
+  if simpler.is_ahead_of(self, owned) { return simpler }
+  (try @grow(owned)).clock
+}
+
+pub spec fn leaf_count(clock: TreeClock) -> Int {
+  claim result >= 1
+
+  :halves(left, right) = clock else return 1
+  leaf_count(left) + leaf_count(right)
+}
+
 // The clock's size: how many counts it stores.
 pub fn TreeClock.counters(self) -> Int {
+  claim result == leaf_count(self)
+
   match self {
     :flat(_) => 1
     :halves(left, right) => left.counters() + right.counters()
