@@ -1,0 +1,84 @@
+// One device's copy of the shared settings.
+import ./clock { TreeClock, is_ahead, is_at_most, is_maximum, is_raised_within }
+import ./slice { Slice }
+
+// `clock` is the device's clock just after it made the edit.
+pub data Edit { setting: Text, value: Text, clock: TreeClock }
+
+// `edits` has those that nothing has replaced yet. Several for one setting are a conflict.
+pub type Replica { pub readonly clock: TreeClock, pub readonly edits: List<Edit> }
+  claim every a in @edits {
+    every b in @edits { not is_replacement(a, b) }
+  }
+
+pub fn Replica.new() -> Replica { Replica { clock: :flat(0), edits: [] } }
+
+pub spec fn is_replacement(later: Edit, earlier: Edit) -> Bool {
+  opaque
+  later.setting == earlier.setting
+    and is_at_most(earlier.clock, later.clock)
+    and not is_at_most(later.clock, earlier.clock)
+}
+
+fn Edit.replaces(self, other: Edit) -> Bool {
+  claim result == is_replacement(self, other)
+
+  @setting == other.setting and @clock.compare(other.clock) is :after
+}
+
+// Gives the setting a new value, which settles any conflict that this replica has for it. Returns
+// none if the slice is empty.
+pub fn Replica.set(edit self, owned: Slice, setting: Str, value: Str) -> Edit? {
+  claim if result is none { self == old self }
+  claim if result is some(made) {
+    made.setting == setting
+      and made.value == value
+      and made.clock == @clock
+      and is_raised_within(@clock, old @clock, owned)
+      and is_ahead(@clock, old @clock, owned)
+      and @edits == (old @edits).filter(kept => kept.setting != setting) + [made]
+  }
+
+  @clock = try @clock.advance(owned)
+  made = Edit { setting, value, clock: @clock }
+  @edits.retain(kept => kept.setting != setting)
+  prove every kept in @edits {
+    not is_replacement(made, kept) and not is_replacement(kept, made)
+  }
+
+  prove not is_replacement(made, made)
+  @edits.push(made)
+  made
+}
+
+// Takes in all that another replica has seen.
+pub fn Replica.merge(edit self, other: Replica) {
+  claim is_maximum(@clock, old @clock, other.clock)
+
+  // An edit is only dropped for one that replaces it, and none is made up.
+  claim every mine in old @edits {
+    @edits.has(mine) or any theirs in other.edits { is_replacement(theirs, mine) }
+  }
+
+  claim every theirs in other.edits {
+    @edits.has(theirs) or any mine in old @edits { is_replacement(mine, theirs) }
+  }
+
+  claim every kept in @edits { (old @edits).has(kept) or other.edits.has(kept) }
+
+  unseen = other.edits.filter(theirs => not @edits.has(theirs))
+  added = unseen.filter(theirs => not @edits.any(mine => mine.replaces(theirs)))
+  @edits.retain(mine => not added.any(theirs => theirs.replaces(mine)))
+  @edits.append(added)
+  @clock = @clock.merge(other.clock)
+}
+
+// Returns the values of each setting, with both in order.
+pub fn Replica.values(self) -> Map<Text, List<Text>> {
+  var values = Map<Text, List<Text>>()
+  for made in @edits.sorted_by(made => (made.setting[..], made.value[..])) {
+    values.get_or_insert(made.setting, []).push(made.value)
+  }
+
+  values
+}
