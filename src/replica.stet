@@ -1,6 +1,7 @@
 // One device's copy of the shared settings.
 import ./clock { TreeClock, is_ahead, is_at_most, is_maximum, is_raised_within }
-import ./slice { Slice }
+import ./point { Point }
+import ./slice { Slice, has_point, is_tidy, tidy_is_empty }
 
 // `clock` is the device's clock just after it made the edit.
 pub data Edit { setting: Text, value: Text, clock: TreeClock }
@@ -29,6 +30,7 @@ fn Edit.replaces(self, other: Edit) -> Bool {
 // Gives the setting a new value, which settles any conflict that this replica has for it. Returns
 // none if the slice is empty.
 pub fn Replica.set(edit self, owned: Slice, setting: Str, value: Str) -> Edit? {
+  claim if is_tidy(owned) { (result is none) == (owned is :empty) }
   claim if result is none { self == old self }
   claim if result is some(made) {
     made.setting == setting
@@ -39,6 +41,7 @@ pub fn Replica.set(edit self, owned: Slice, setting: Str, value: Str) -> Edit? {
       and @edits == (old @edits).filter(kept => kept.setting != setting) + [made]
   }
 
+  proof tidy_is_empty(owned)
   @clock = try @clock.advance(owned)
   made = Edit { setting, value, clock: @clock }
   @edits.retain(kept => kept.setting != setting)
@@ -49,6 +52,21 @@ pub fn Replica.set(edit self, owned: Slice, setting: Str, value: Str) -> Edit? {
   prove not is_replacement(made, made)
   @edits.push(made)
   made
+}
+
+// Records an event in a slice that has just been received, and then simplifies the clock over all
+// that's now owned.
+pub fn Replica.record_receipt(edit self, received: Slice, owned: Slice) {
+  proved require is_tidy(received) and received is not :empty
+  proved require every point: Point {
+    if has_point(received, point) { has_point(owned, point) }
+  }
+
+  claim is_raised_within(@clock, old @clock, owned) and is_ahead(@clock, old @clock, received)
+  claim @edits == old @edits
+
+  advanced = @clock.advance(received) else panic("a slice that's handed over is never empty")
+  @clock = advanced.simplify(owned)
 }
 
 // Takes in all that another replica has seen.

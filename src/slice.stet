@@ -30,6 +30,15 @@ pub spec fn is_tidy(slice: Slice) -> Bool {
   is_tidy(left) and is_tidy(right) and (left != right or left is :halves(_, _))
 }
 
+// A tidy slice has a point unless it's written `:empty`.
+pub proof fn tidy_is_empty(slice: Slice) {
+  claim if is_tidy(slice) and slice is not :empty {
+    any point: Point { has_point(slice, point) }
+  }
+
+  spec first = slice.first_point()
+}
+
 // Puts two halves side by side, and merges them if they're both empty or both whole.
 fn from_halves(take left: Slice, take right: Slice) -> Slice {
   claim every point: Point {
@@ -60,6 +69,7 @@ pub fn Slice.has(self, point: Point) -> Bool {
 // Returns the slice's lowest point, or none if it's empty.
 pub fn Slice.first_point(self) -> Point? {
   claim if result is some(first) { has_point(self, first) }
+  claim if is_tidy(self) { (result is none) == (self is :empty) }
   claim if result is none {
     every point: Point { not has_point(self, point) }
   }
@@ -76,7 +86,9 @@ pub fn Slice.first_point(self) -> Point? {
 
 pub fn Slice.union(self, other: Slice) -> Slice {
   claim is_union(result, self, other)
-  claim if is_tidy(self) and is_tidy(other) { is_tidy(result) }
+  claim if is_tidy(self) and is_tidy(other) {
+    is_tidy(result) and (result is :empty) == (self is :empty and other is :empty)
+  }
 
   match self {
     :empty => other

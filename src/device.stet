@@ -1,0 +1,150 @@
+// The rules that each device follows. A device uses no ports: it's told of messages and of time
+// passing, and returns the messages to send. Its state must be saved before those are sent.
+//
+// A device keeps no list of other devices, or of the handovers that it has accepted. It gives a
+// slice up before it sends it, and whoever accepts a slice records an event in it. That event is
+// the receipt: a clock that has it shows that the handover is spent, and so does every later clock.
+import ./clock { TreeClock, is_ahead, is_at_most, is_maximum, is_raised_within }
+import ./replica { Edit, Replica }
+import ./slice { Slice, are_apart, has_point, is_tidy, is_union }
+
+// The lab gives each device a name that it has never used before.
+pub type Name = Int
+
+// How many rounds a device keeps trying, when it gets no answer.
+pub type Patience = Int where it >= 1
+
+pub type Address = device(Name)
+
+// A slice on its way to a new owner, with the old owner's clock when it gave the slice up.
+pub type Handover {
+  pub readonly to: Address,
+  pub readonly slice: Slice,
+  pub readonly clock: TreeClock,
+}
+  claim is_tidy(@slice) and @slice is not :empty
+
+pub type Body =
+  | gossip  // for any other device
+  | handover(Handover)
+  | receipt(Name)  // tells this device that its handover is spent, by the message's clock
+
+// Every message carries all that its sender has seen.
+pub data Message { sender: Name, replica: Replica, body: Body }
+
+// Returns none if any device will do.
+pub fn Message.address(self) -> Address? {
+  match @body {
+    :gossip => none
+    :handover(handover) => handover.to
+    :receipt(name) => :device(name)
+  }
+}
+
+pub type Phase =
+  | waiting  // a new clone, whose slice hasn't arrived
+  | active
+
+pub data Sending { handover: Handover, rounds_left: Int }
+
+pub type Device {
+  pub readonly name: Name,
+  pub readonly phase: Phase,
+  pub readonly slice: Slice,
+  pub readonly replica: Replica,
+  pub readonly outbox: List<Sending>,
+  patience: Patience,
+}
+  claim is_tidy(@slice) and (@slice is :empty) == (@phase is :waiting)
+
+// What a message made a device do, apart from learning what its sender had seen.
+pub type Outcome = nothing | accepted(Handover) | repeated(Handover)
+
+pub data Reaction { outcome: Outcome = :nothing, reply: Message? = none }
+
+// The device that all the others descend from. It starts with the whole line.
+pub fn Device.first(name: Name, patience: Patience) -> Device {
+  Device { name, phase: :active, slice: :whole, replica: Replica.new(), outbox: [], patience }
+}
+
+pub data Cloning { child: Device, handover: Handover }
+
+// Makes a clone, and starts to hand it part of this slice. Returns none unless this is active.
+pub fn Device.clone(edit self, name: Name) -> Cloning? {
+  claim (result is not none) == (old @phase is :active)
+  claim if result is some(cloning) {
+    is_union(old @slice, @slice, cloning.handover.slice)
+      and are_apart(@slice, cloning.handover.slice)
+  }
+
+  if @phase is not :active { return none }
+  (kept, given) = @slice.split()
+  handover = Handover { to: :device(name), slice: given, clock: @replica.clock }
+  @slice = kept
+  @outbox.push(Sending { handover, rounds_left: @patience })
+  child = Device {
+    name,
+    phase: :waiting,
+    slice: :empty,
+    replica: Replica.new(),
+    outbox: [],
+    patience: @patience,
+  }
+
+  Cloning { child, handover }
+}
+
+// Edits a setting. Returns none if the device has no slice to record that in.
+pub fn Device.set(edit self, setting: Str, value: Str) -> Edit? {
+  claim (result is none) == (@slice is :empty)
+
+  @replica.set(@slice, setting, value)
+}
+
+// Lets a round pass, and returns the messages to send. A handover that has run out of rounds is
+// no longer sent, but its slice isn't taken back, since it may have arrived or may yet.
+pub fn Device.tick(edit self) -> List<Message> {
+  // Time alone never changes what a device owns.
+  claim @slice == old @slice
+
+  var messages = @outbox.map(sending => @message(:handover(sending.handover)))
+  for edit sending in @outbox { sending.rounds_left -= 1 }
+  @outbox.retain(sending => sending.rounds_left > 0)
+  messages.push(@message(:gossip))
+  messages
+}
+
+pub fn Device.is_at(self, address: Address) -> Bool {
+  match address {
+    :device(name) => name == @name
+  }
+}
+
+// It's safe to give any device any message that has been sent, at any time and any number of times.
+pub fn Device.receive(edit self, message: Message) -> Reaction {
+  @replica.merge(message.replica)
+  @outbox.retain(sending => not sending.handover.is_spent(@replica.clock))
+  match message.body {
+    :gossip | :receipt(_) => Reaction {}
+    :handover(handover) => {
+      if not @is_at(handover.to) { return Reaction {} }
+      outcome = @accept(handover)
+      Reaction { outcome, reply: @message(:receipt(message.sender)) }
+    }
+  }
+}
+
+// Nobody owns a slice while it's being handed over, so an event in it shows that it was accepted.
+fn Handover.is_spent(self, clock: TreeClock) -> Bool { clock.is_ahead_of(@clock, @slice) }
+
+fn Device.accept(edit self, handover: Handover) -> Outcome {
+  if handover.is_spent(@replica.clock) { return :repeated(handover) }
+  @slice = @slice.union(handover.slice)
+  @phase = :active
+  @replica.record_receipt(handover.slice, @slice)
+  :accepted(handover)
+}
+
+fn Device.message(self, take body: Body) -> Message {
+  Message { sender: @name, replica: @replica, body }
+}
