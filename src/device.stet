@@ -5,6 +5,7 @@
 // slice up before it sends it, and whoever accepts a slice records an event in it. That event is
 // the receipt: a clock that has it shows that the handover is spent, and so does every later clock.
 import ./clock { TreeClock, is_ahead, is_at_most, is_maximum, is_raised_within }
+import ./point { Point }
 import ./replica { Edit, Replica }
 import ./slice { Slice, are_apart, has_point, is_tidy, is_union }
 
@@ -14,7 +15,10 @@ pub type Name = Int
 // How many rounds a device keeps trying, when it gets no answer.
 pub type Patience = Int where it >= 1
 
-pub type Address = device(Name)
+// A slice is returned to whoever holds a point, since the device that held it may retire meanwhile.
+// What a device has seen goes along with its slice, so each holder knows what earlier ones
+// accepted.
+pub type Address = device(Name) | holder(Point)
 
 // A slice on its way to a new owner, with the old owner's clock when it gave the slice up.
 pub type Handover {
@@ -27,7 +31,9 @@ pub type Handover {
 pub type Body =
   | gossip  // for any other device
   | handover(Handover)
-  | receipt(Name)  // tells this device that its handover is spent, by the message's clock
+  | receipt(Name)       // tells this device that its handover is spent, by the message's clock
+  | seek_heir(Point)    // asks whether the holder of this point is there to take a slice back
+  | offer(Name, Point)  // tells this device that it is
 
 // Every message carries all that its sender has seen.
 pub data Message { sender: Name, replica: Replica, body: Body }
@@ -37,13 +43,18 @@ pub fn Message.address(self) -> Address? {
   match @body {
     :gossip => none
     :handover(handover) => handover.to
-    :receipt(name) => :device(name)
+    :receipt(name) | :offer(name, _) => :device(name)
+    :seek_heir(point) => :holder(point)
   }
 }
 
 pub type Phase =
   | waiting  // a new clone, whose slice hasn't arrived
   | active
+  | leaving(Search)  // it keeps its slice until an heir answers
+  | retired
+
+pub data Search { heir: Point, rounds_left: Int }
 
 pub data Sending { handover: Handover, rounds_left: Int }
 
@@ -53,18 +64,27 @@ pub type Device {
   pub readonly slice: Slice,
   pub readonly replica: Replica,
   pub readonly outbox: List<Sending>,
+  home: Point?,  // the first point of its parent's slice, or none if it has no parent
   patience: Patience,
 }
-  claim is_tidy(@slice) and (@slice is :empty) == (@phase is :waiting)
+  claim is_tidy(@slice) and (@slice is :empty) == (@phase is :waiting | :retired)
 
 // What a message made a device do, apart from learning what its sender had seen.
-pub type Outcome = nothing | accepted(Handover) | repeated(Handover)
+pub type Outcome = nothing | accepted(Handover) | repeated(Handover) | returned(Handover)
 
 pub data Reaction { outcome: Outcome = :nothing, reply: Message? = none }
 
 // The device that all the others descend from. It starts with the whole line.
 pub fn Device.first(name: Name, patience: Patience) -> Device {
-  Device { name, phase: :active, slice: :whole, replica: Replica.new(), outbox: [], patience }
+  Device {
+    name,
+    phase: :active,
+    slice: :whole,
+    replica: Replica.new(),
+    outbox: [],
+    home: none,
+    patience,
+  }
 }
 
 pub data Cloning { child: Device, handover: Handover }
@@ -88,6 +108,7 @@ pub fn Device.clone(edit self, name: Name) -> Cloning? {
     slice: :empty,
     replica: Replica.new(),
     outbox: [],
+    home: kept.first_point(),
     patience: @patience,
   }
 
@@ -101,6 +122,17 @@ pub fn Device.set(edit self, setting: Str, value: Str) -> Edit? {
   @replica.set(@slice, setting, value)
 }
 
+// Starts to look for an heir. Returns false unless this is an active clone.
+pub fn Device.retire(edit self) -> Bool {
+  if @phase is not :active { return false }
+  heir = @home else return false
+  @phase = :leaving(Search { heir, rounds_left: @patience })
+  true
+}
+
+// Whether the device has retired, and has nothing left to send.
+pub fn Device.is_finished(self) -> Bool { @phase is :retired and @outbox.is_empty() }
+
 // Lets a round pass, and returns the messages to send. A handover that has run out of rounds is
 // no longer sent, but its slice isn't taken back, since it may have arrived or may yet.
 pub fn Device.tick(edit self) -> List<Message> {
@@ -110,13 +142,26 @@ pub fn Device.tick(edit self) -> List<Message> {
   var messages = @outbox.map(sending => @message(:handover(sending.handover)))
   for edit sending in @outbox { sending.rounds_left -= 1 }
   @outbox.retain(sending => sending.rounds_left > 0)
+  if @phase is :leaving(search) {
+    messages.push(@message(:seek_heir(search.heir)))
+    @phase = :leaving(search.next_round(@patience))
+  }
+
   messages.push(@message(:gossip))
   messages
+}
+
+// If an heir stays silent, the search moves on toward 0. So a slice only ever goes to the holder
+// of a lower point, and two devices can't be left waiting for each other.
+fn Search.next_round(self, patience: Patience) -> Search {
+  if @rounds_left > 1 { return Search { ..self, rounds_left: @rounds_left - 1 } }
+  Search { heir: @heir.rounded_down(), rounds_left: patience }
 }
 
 pub fn Device.is_at(self, address: Address) -> Bool {
   match address {
     :device(name) => name == @name
+    :holder(point) => @slice.has(point)
   }
 }
 
@@ -124,13 +169,19 @@ pub fn Device.is_at(self, address: Address) -> Bool {
 pub fn Device.receive(edit self, message: Message) -> Reaction {
   @replica.merge(message.replica)
   @outbox.retain(sending => not sending.handover.is_spent(@replica.clock))
+  if message.address() is some(address) and not @is_at(address) { return Reaction {} }
   match message.body {
-    :gossip | :receipt(_) => Reaction {}
-    :handover(handover) => {
-      if not @is_at(handover.to) { return Reaction {} }
+    :handover(handover) if @phase is not :retired => {
       outcome = @accept(handover)
       Reaction { outcome, reply: @message(:receipt(message.sender)) }
     }
+    :seek_heir(point) if @phase is :active => Reaction {
+      reply: @message(:offer(message.sender, point)),
+    }
+    :offer(_, point) if @phase is :leaving(_) => Reaction {
+      outcome: :returned(@return_slice(point)),
+    }
+    :gossip | :receipt(_) | :handover(_) | :seek_heir(_) | :offer(_, _) => Reaction {}
   }
 }
 
@@ -138,11 +189,23 @@ pub fn Device.receive(edit self, message: Message) -> Reaction {
 fn Handover.is_spent(self, clock: TreeClock) -> Bool { clock.is_ahead_of(@clock, @slice) }
 
 fn Device.accept(edit self, handover: Handover) -> Outcome {
+  proved require @phase is not :retired
+
   if handover.is_spent(@replica.clock) { return :repeated(handover) }
   @slice = @slice.union(handover.slice)
-  @phase = :active
+  if @phase is :waiting { @phase = :active }
   @replica.record_receipt(handover.slice, @slice)
   :accepted(handover)
+}
+
+fn Device.return_slice(edit self, heir: Point) -> Handover {
+  proved require @phase is :leaving(_)
+
+  handover = Handover { to: :holder(heir), slice: @slice, clock: @replica.clock }
+  @slice = :empty
+  @phase = :retired
+  @outbox.push(Sending { handover, rounds_left: @patience })
+  handover
 }
 
 fn Device.message(self, take body: Body) -> Message {

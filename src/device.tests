@@ -69,3 +69,75 @@ test "a parent that gives up doesn't take the slice back, and a late handover st
   expect parent.slice.intervals() == ["0.0*"]
   expect child.receive(grant).outcome is :accepted(_)
 }
+
+// Retires, with an heir that answers at once, and returns the message that has the slice.
+fn Device.leave_to(edit self, edit heir: Device) -> Message {
+  expect @retire()
+  expect @receive(heir.reply_to(@next_message())).outcome is :returned(_)
+  @next_message()
+}
+
+test "a clone returns its slice and its edits, and the clock shrinks back" {
+  var parent = Device.first(0, patience)
+  var child = parent.running_child(1)
+  _ = child.set("locale", "de")
+  returning = child.leave_to(edit parent)
+  expect child.set("locale", "it") is none and not child.is_finished()
+
+  _ = child.receive(parent.reply_to(returning))
+  expect child.is_finished()
+  expect parent.slice == :whole and parent.replica.clock.counters() == 1
+  expect parent.replica.values().get("locale") == ["de"]
+}
+
+test "only an active clone retires" {
+  var parent = Device.first(0, patience)
+  var child = parent.child(1)
+  expect not parent.retire() and not child.retire()
+}
+
+test "a return that's repeated after the slice has gone to a new clone is ignored" {
+  var parent = Device.first(0, patience)
+  var child = parent.running_child(1)
+  returning = child.leave_to(edit parent)
+  expect parent.receive(returning).outcome is :accepted(_)
+
+  next = parent.running_child(2)
+  expect parent.receive(returning).outcome is :repeated(_)
+  expect parent.slice.intervals() == ["0.0*"] and next.slice.intervals() == ["0.1*"]
+}
+
+test "a grant that's repeated after the clone has retired is ignored" {
+  var parent = Device.first(0, patience)
+  var child = parent.child(1)
+  grant = parent.next_message()
+  _ = child.receive(grant)
+  _ = child.leave_to(edit parent)
+  expect child.receive(grant) == Reaction {} and child.slice == :empty
+}
+
+test "if the parent retires too, a return is accepted once, by one of them" {
+  var first = Device.first(0, patience)
+  var parent = first.running_child(1)
+  var child = parent.running_child(2)
+  returning = child.leave_to(edit parent)
+
+  does_parent_get_it = each(false, true)
+  if does_parent_get_it { _ = child.receive(parent.reply_to(returning)) }
+  _ = first.receive(parent.leave_to(edit first))
+
+  expect (first.receive(returning).outcome is :repeated(_)) == does_parent_get_it
+  expect first.slice == :whole
+}
+
+test "a silent parent keeps its slice, and its clone's goes to an ancestor" {
+  var first = Device.first(0, patience)
+  var parent = first.running_child(1)
+  var child = parent.running_child(2)
+  expect child.retire()
+  for _ in 0..patience { expect first.receive(child.next_message()).reply is none }
+
+  _ = child.receive(first.reply_to(child.next_message()))
+  _ = first.receive(child.next_message())
+  expect first.slice.intervals() == ["0.0*", "0.11*"] and parent.slice.intervals() == ["0.10*"]
+}

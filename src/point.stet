@@ -17,3 +17,18 @@ pub fn Point.within_half(self) -> Point {
 pub fn Point.in_left_half(self) -> Point {
   if self is :start { :start } else { :left(self) }
 }
+
+// Drops the last binary 1, so 0.1011 becomes 0.101, and 0 stays as it is. If a slice was made by
+// halving another, this takes its first point to that one's.
+pub fn Point.rounded_down(self) -> Point {
+  match self {
+    :start | :right(:start) => :start
+    :left(rest) => rest.rounded_down().in_left_half()
+    :right(rest) => :right(rest.rounded_down())
+  }
+}
+
+expect Point.right(:left(:right(:right(:start)))).rounded_down() == :right(:left(:right(:start)))
+expect Point.right(:left(:right(:start))).rounded_down() == :right(:start)
+expect Point.left(:right(:start)).rounded_down() == :start
+expect Point.start.rounded_down() == :start
