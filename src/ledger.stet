@@ -1,0 +1,160 @@
+// Why slices never overlap. This is only for proofs: the ledger is what an observer who saw every
+// step would write down, and no device has one. Each step has a lemma that it keeps `is_sound`.
+import ./clock { TreeClock, count_at, is_ahead, is_at_most, is_maximum, is_raised_within }
+import ./device { Address, Handover }
+import ./point { Point }
+import ./slice { Slice, are_apart, has_point, is_union }
+
+pub data Member { slice: Slice, clock: TreeClock }
+
+pub spec data Ledger {
+  members: List<Member>,      // every device that there has been, by name, as it last was
+  handovers: List<Handover>,  // every handover that there has been
+  peak: TreeClock,            // the highest count that each point has reached
+}
+
+// A handover is open until there's been an event in its slice.
+pub spec fn Ledger.is_open(self, handover: Handover) -> Bool {
+  not is_ahead(@peak, handover.clock, handover.slice)
+}
+
+pub spec fn Ledger.is_sound(self) -> Bool {
+  @has_no_overlap() and @has_current_owners() and @knows_what_is_spent()
+}
+
+pub spec fn Ledger.has_no_overlap(self) -> Bool {
+  (every i, a in @members {
+    every j, b in @members { i == j or are_apart(a.slice, b.slice) }
+  })
+    and every handover in @handovers {
+      if @is_open(handover) {
+        (every member in @members { are_apart(member.slice, handover.slice) })
+          and every other in @handovers {
+            other == handover or not @is_open(other) or are_apart(other.slice, handover.slice)
+          }
+      }
+    }
+}
+
+// Nobody has seen more of a slice than its owner has.
+pub spec fn Ledger.has_current_owners(self) -> Bool {
+  is_at_most(:flat(0), @peak) and every member in @members {
+    is_at_most(member.clock, @peak) and not is_ahead(@peak, member.clock, member.slice)
+  }
+}
+
+// Whoever a spent handover could be delivered to, now or later, has a clock that shows it's spent.
+pub spec fn Ledger.knows_what_is_spent(self) -> Bool {
+  every spent in @handovers {
+    @is_open(spent) or match spent.to {
+      :device(name) => 0 <= name < @members.size and shows_spent(@members[name].clock, spent)
+      :holder(point) => (every member in @members {
+        if has_point(member.slice, point) { shows_spent(member.clock, spent) }
+      })
+        and every open in @handovers {
+          if @is_open(open) and has_point(open.slice, point) { shows_spent(open.clock, spent) }
+        }
+    }
+  }
+}
+
+pub spec fn shows_spent(clock: TreeClock, handover: Handover) -> Bool {
+  is_ahead(clock, handover.clock, handover.slice)
+}
+
+pub spec fn Ledger.is_at(self, name: Int, address: Address) -> Bool {
+  match address {
+    :device(to) => to == name
+    :holder(point) => 0 <= name < @members.size and has_point(@members[name].slice, point)
+  }
+}
+
+pub spec fn maximum(a: TreeClock, b: TreeClock) -> TreeClock {
+  claim is_maximum(result, a, b)
+
+  match (a, b) {
+    (:flat(m), :flat(n)) => :flat(max(m, n))
+    (:flat(_), :halves(left, right)) => :halves(maximum(a, left), maximum(a, right))
+    (:halves(left, right), :flat(_)) => :halves(maximum(left, b), maximum(right, b))
+    (:halves(a_left, a_right), :halves(b_left, b_right)) =>
+      :halves(maximum(a_left, b_left), maximum(a_right, b_right))
+  }
+}
+
+pub spec fn first_ledger() -> Ledger {
+  claim result.is_sound()
+
+  Ledger { members: [Member { slice: :whole, clock: :flat(0) }], handovers: [], peak: :flat(0) }
+}
+
+pub spec fn Ledger.with_newcomer(self) -> Ledger {
+  Ledger { ..self, members: @members + [Member { slice: :empty, clock: :flat(0) }] }
+}
+
+pub proof fn newcomer_is_sound(ledger: Ledger) {
+  require ledger.is_sound()
+  claim ledger.with_newcomer().is_sound()
+}
+
+pub spec fn Ledger.with_member(self, name: Int, slice: Slice, clock: TreeClock) -> Ledger {
+  require 0 <= name < @members.size
+
+  Ledger {
+    ..self,
+    members: @members.with_item_at(name, Member { slice, clock }),
+    peak: maximum(@peak, clock),
+  }
+}
+
+// A device may learn any counts that have been reached, and may raise those in its own slice.
+pub proof fn new_clock_is_sound(ledger: Ledger, name: Int, clock: TreeClock) {
+  require ledger.is_sound() and 0 <= name < ledger.members.size
+  require is_at_most(ledger.members[name].clock, clock)
+  require every point: Point {
+    has_point(ledger.members[name].slice, point)
+      or count_at(clock, point) <= count_at(ledger.peak, point)
+  }
+
+  claim ledger.with_member(name, ledger.members[name].slice, clock).is_sound()
+  claim every handover in ledger.handovers {
+    ledger.with_member(name, ledger.members[name].slice, clock).is_open(handover)
+      == ledger.is_open(handover)
+  }
+}
+
+pub spec fn Ledger.with_handover(self, name: Int, kept: Slice, handover: Handover) -> Ledger {
+  require 0 <= name < @members.size
+
+  Ledger {
+    ..self,
+    members: @members.with_item_at(name, Member { slice: kept, clock: @members[name].clock }),
+    handovers: @handovers + [handover],
+  }
+}
+
+pub proof fn giving_is_sound(ledger: Ledger, name: Int, kept: Slice, handover: Handover) {
+  require ledger.is_sound() and 0 <= name < ledger.members.size
+  require is_union(ledger.members[name].slice, kept, handover.slice)
+    and are_apart(kept, handover.slice)
+  require handover.clock == ledger.members[name].clock
+  claim ledger.with_handover(name, kept, handover).is_sound()
+  claim ledger.is_open(handover)
+}
+
+pub proof fn accepting_is_sound(
+  ledger: Ledger,
+  name: Int,
+  handover: Handover,
+  slice: Slice,
+  clock: TreeClock,
+) {
+  require ledger.is_sound() and 0 <= name < ledger.members.size
+  require ledger.handovers.has(handover) and ledger.is_at(name, handover.to)
+  require is_at_most(handover.clock, ledger.members[name].clock)
+  require not shows_spent(ledger.members[name].clock, handover)
+  require is_union(slice, ledger.members[name].slice, handover.slice)
+  require is_raised_within(clock, ledger.members[name].clock, slice)
+    and shows_spent(clock, handover)
+  claim ledger.is_open(handover)
+  claim ledger.with_member(name, slice, clock).is_sound()
+}
