@@ -36,7 +36,12 @@ pub type Body =
   | offer(Name, Point)  // tells this device that it is
 
 // Every message carries all that its sender has seen.
-pub data Message { sender: Name, replica: Replica, body: Body }
+pub type Message {
+  pub readonly sender: Name,
+  pub readonly replica: Replica,
+  pub readonly body: Body,
+}
+  claim if @body is :handover(handover) { is_at_most(handover.clock, @replica.clock) }
 
 // Returns none if any device will do.
 pub fn Message.address(self) -> Address? {
@@ -68,6 +73,7 @@ pub type Device {
   patience: Patience,
 }
   claim is_tidy(@slice) and (@slice is :empty) == (@phase is :waiting | :retired)
+  claim every sending in @outbox { is_at_most(sending.handover.clock, @replica.clock) }
 
 // What a message made a device do, apart from learning what its sender had seen.
 pub type Outcome = nothing | accepted(Handover) | repeated(Handover) | returned(Handover)
@@ -165,8 +171,60 @@ pub fn Device.is_at(self, address: Address) -> Bool {
   }
 }
 
+// Nobody owns a slice while it's being handed over, so an event in it shows that it was accepted.
+pub spec fn shows_spent(clock: TreeClock, handover: Handover) -> Bool {
+  is_ahead(clock, handover.clock, handover.slice)
+}
+
+// How a message may change a device's slice and clock. `merged` is its clock and the message's.
+pub spec fn is_outcome(
+  outcome: Outcome,
+  was: Device,
+  body: Body,
+  merged: TreeClock,
+  now: Device,
+) -> Bool {
+  match outcome {
+    :accepted(handover) => body == :handover(handover)
+      and was.is_at(handover.to)
+      and not shows_spent(merged, handover)
+      and is_union(now.slice, was.slice, handover.slice)
+      and is_raised_within(now.replica.clock, merged, now.slice)
+      and shows_spent(now.replica.clock, handover)
+    :returned(handover) => was.phase is :leaving(_)
+      and handover.slice == was.slice
+      and handover.clock == merged
+      and now.slice is :empty
+      and now.replica.clock == merged
+    :nothing | :repeated(_) => now.slice == was.slice and now.replica.clock == merged
+  }
+}
+
 // It's safe to give any device any message that has been sent, at any time and any number of times.
 pub fn Device.receive(edit self, message: Message) -> Reaction {
+  claim is_outcome(
+    result.outcome,
+    old self,
+    message.body,
+    (old @replica.clock).merge(message.replica.clock),
+    self,
+  )
+  claim every sending in @outbox {
+    (old @outbox).has(sending) or result.outcome == :returned(sending.handover)
+  }
+
+  claim if result.reply is some(reply) {
+    reply.replica == @replica and reply.body is not :handover(_)
+  }
+
+  claim @name == old @name
+  claim if message.body is :handover(handover)
+      and (old self).is_at(handover.to)
+      and old @phase is not :retired {
+    (result.outcome is :accepted(_))
+      != shows_spent((old @replica.clock).merge(message.replica.clock), handover)
+  }
+
   @replica.merge(message.replica)
   @outbox.retain(sending => not sending.handover.is_spent(@replica.clock))
   if message.address() is some(address) and not @is_at(address) { return Reaction {} }
@@ -185,7 +243,6 @@ pub fn Device.receive(edit self, message: Message) -> Reaction {
   }
 }
 
-// Nobody owns a slice while it's being handed over, so an event in it shows that it was accepted.
 fn Handover.is_spent(self, clock: TreeClock) -> Bool { clock.is_ahead_of(@clock, @slice) }
 
 fn Device.accept(edit self, handover: Handover) -> Outcome {
@@ -209,5 +266,7 @@ fn Device.return_slice(edit self, heir: Point) -> Handover {
 }
 
 fn Device.message(self, take body: Body) -> Message {
+  proved require if body is :handover(handover) { is_at_most(handover.clock, @replica.clock) }
+
   Message { sender: @name, replica: @replica, body }
 }

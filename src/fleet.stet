@@ -1,7 +1,10 @@
 // All the devices, and the messages that they've sent. The caller chooses what happens next, so it
 // can lose, delay, repeat or misdeliver any message, and leave any device silent for any time.
+import ./clock { is_at_most }
 import ./device { Device, Handover, Message, Name, Outcome, Patience }
+import ./ledger { Ledger }
 import ./replica { Edit }
+import ./slice { are_apart }
 
 pub type MessageId = Int
 
@@ -12,12 +15,46 @@ pub type Fleet {
   pub readonly mail: Map<MessageId, Message>,
   pub readonly next_name: Name,
   next_message: MessageId,
+  ledger: ProofOnly<Ledger>,
+}
+  // No two devices own overlapping slices.
+  claim every a, one in @devices {
+    every b, other in @devices { a == b or are_apart(one.slice, other.slice) }
+  }
+  // A device that's been destroyed keeps its last slice in the ledger for good, and nobody gets it.
+  claim every name, device in @devices {
+    every other, member in @ledger.members {
+      other == name or are_apart(device.slice, member.slice)
+    }
+  }
+  claim every method {
+    every name, member in (old @ledger).members {
+      @devices.has(name) or @ledger.members.get(name) == member
+    }
+  }
+  // A device's slice only changes when it makes a clone or gets a message, and never with time.
+  claim every method except [clone, deliver] { keeps_slices(old @devices, @devices, none) }
+  // The ledger is sound, and it's about these devices and messages.
+  claim @ledger.is_sound() and @ledger.members.size == @next_name
+  claim every name, device in @devices { device.name == name and @ledger.lists_device(device) }
+  claim every _, message in @mail { @ledger.lists_message(message) }
+
+spec fn keeps_slices(was: Map<Name, Device>, now: Map<Name, Device>, apart_from: Name?) -> Bool {
+  every name, device in was {
+    if name != apart_from and now.get(name) is some(later) { later.slice == device.slice }
+  }
 }
 
 pub fn Fleet.new(patience: Patience) -> Fleet {
   var devices = Map<Name, Device>()
   devices[first_name] = Device.first(first_name, patience)
-  Fleet { devices, mail: Map(), next_name: first_name + 1, next_message: 0 }
+  Fleet {
+    devices,
+    mail: Map(),
+    next_name: first_name + 1,
+    next_message: 0,
+    ledger: proof_only(ledger.first_ledger()),
+  }
 }
 
 pub data NewClone { name: Name, handover: Handover }
@@ -25,9 +62,15 @@ pub data NewClone { name: Name, handover: Handover }
 // Returns none unless the parent is active.
 pub fn Fleet.clone(edit self, parent: Name) -> NewClone? {
   require @devices.has(parent)
+  claim keeps_slices(old @devices, @devices, parent)
 
   name = @next_name
   cloning = try @devices[parent].clone(name)
+  spec kept = @devices[parent].slice
+  proof ledger.giving_is_sound(@ledger, parent, kept, cloning.handover)
+  @ledger = proof_only(@ledger.with_handover(parent, kept, cloning.handover))
+  proof ledger.newcomer_is_sound(@ledger)
+  @ledger = proof_only(@ledger.with_newcomer())
   @devices[name] = cloning.child
   @next_name += 1
   NewClone { name, handover: cloning.handover }
@@ -37,7 +80,10 @@ pub fn Fleet.clone(edit self, parent: Name) -> NewClone? {
 pub fn Fleet.set(edit self, name: Name, setting: Str, value: Str) -> Edit? {
   require @devices.has(name)
 
-  @devices[name].set(setting, value)
+  made = try @devices[name].set(setting, value)
+  proof ledger.new_clock_is_sound(@ledger, name, made.clock)
+  @ledger = proof_only(@ledger.with_member(name, @devices[name].slice, made.clock))
+  made
 }
 
 // Returns false unless the device is an active clone.
@@ -52,7 +98,13 @@ pub fn Fleet.tick(edit self, name: Name) -> List<MessageId> {
   require @devices.has(name)
 
   var sent = List<MessageId>()
-  for message in @devices[name].tick() { sent.push(@post(message)) }
+  messages = @devices[name].tick()
+  for message in messages {
+    invariant identical(@ledger, old @ledger) and keeps_slices(old @devices, @devices, none)
+
+    sent.push(@post(message))
+  }
+
   sent
 }
 
@@ -61,10 +113,26 @@ pub data Delivery { outcome: Outcome, reply: MessageId? }
 // The message stays in the mail, so it can be delivered again.
 pub fn Fleet.deliver(edit self, id: MessageId, name: Name) -> Delivery {
   require @mail.has(id) and @devices.has(name)
+  claim keeps_slices(old @devices, @devices, name)
 
-  reaction = @devices[name].receive(@mail[id])
-  reply = reaction.reply else return Delivery { outcome: reaction.outcome, reply: none }
-  Delivery { outcome: reaction.outcome, reply: @post(reply) }
+  // A handover that reaches its address is accepted if, and only if, it hasn't been before.
+  claim if old @mail[id].body is :handover(handover)
+      and (old @devices)[name].is_at(handover.to)
+      and (old @devices)[name].phase is not :retired {
+    (result.outcome is :accepted(_)) == (old @ledger).is_open(handover)
+  }
+
+  edit device = @devices[name]
+  message = @mail[id]
+  spec was = device
+  spec merged = was.replica.clock.merge(message.replica.clock)
+  reaction = device.receive(message)
+  proof ledger.delivery_is_sound(@ledger, was, message, reaction.outcome, merged, device)
+  @ledger = proof_only(@ledger.after_delivery(reaction.outcome, merged, device))
+
+  var reply: MessageId? = none
+  if reaction.reply is some(answer) { reply = @post(answer) }
+  Delivery { outcome: reaction.outcome, reply }
 }
 
 // Destroys a device, along with any slice that it still has.
@@ -74,6 +142,8 @@ pub fn Fleet.discard(edit self, name: Name) { _ = @devices.swap_remove(name) }
 pub fn Fleet.forget(edit self, id: MessageId) { _ = @mail.swap_remove(id) }
 
 fn Fleet.post(edit self, take message: Message) -> MessageId {
+  proved require @ledger.lists_message(message)
+
   id = @next_message
   @mail[id] = message
   @next_message += 1

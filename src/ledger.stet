@@ -1,7 +1,7 @@
 // Why slices never overlap. This is only for proofs: the ledger is what an observer who saw every
 // step would write down, and no device has one. Each step has a lemma that it keeps `is_sound`.
 import ./clock { TreeClock, count_at, is_ahead, is_at_most, is_maximum, is_raised_within }
-import ./device { Address, Handover }
+import ./device { Address, Device, Handover, Message, Outcome, is_outcome, shows_spent }
 import ./point { Point }
 import ./slice { Slice, are_apart, has_point, is_union }
 
@@ -19,7 +19,8 @@ pub spec fn Ledger.is_open(self, handover: Handover) -> Bool {
 }
 
 pub spec fn Ledger.is_sound(self) -> Bool {
-  @has_no_overlap() and @has_current_owners() and @knows_what_is_spent()
+  opaque
+  @has_no_overlap() and @has_no_gap() and @has_current_owners() and @knows_what_is_spent()
 }
 
 pub spec fn Ledger.has_no_overlap(self) -> Bool {
@@ -34,6 +35,13 @@ pub spec fn Ledger.has_no_overlap(self) -> Bool {
           }
       }
     }
+}
+
+pub spec fn Ledger.has_no_gap(self) -> Bool {
+  every point: Point {
+    (any member in @members { has_point(member.slice, point) })
+      or any handover in @handovers { @is_open(handover) and has_point(handover.slice, point) }
+  }
 }
 
 // Nobody has seen more of a slice than its owner has.
@@ -58,15 +66,22 @@ pub spec fn Ledger.knows_what_is_spent(self) -> Bool {
   }
 }
 
-pub spec fn shows_spent(clock: TreeClock, handover: Handover) -> Bool {
-  is_ahead(clock, handover.clock, handover.slice)
-}
-
 pub spec fn Ledger.is_at(self, name: Int, address: Address) -> Bool {
   match address {
     :device(to) => to == name
     :holder(point) => 0 <= name < @members.size and has_point(@members[name].slice, point)
   }
+}
+
+pub spec fn Ledger.lists_device(self, device: Device) -> Bool {
+  0 <= device.name < @members.size
+    and @members[device.name] == Member { slice: device.slice, clock: device.replica.clock }
+    and every sending in device.outbox { @handovers.has(sending.handover) }
+}
+
+pub spec fn Ledger.lists_message(self, message: Message) -> Bool {
+  is_at_most(message.replica.clock, @peak)
+    and if message.body is :handover(handover) { @handovers.has(handover) }
 }
 
 pub spec fn maximum(a: TreeClock, b: TreeClock) -> TreeClock {
@@ -157,4 +172,62 @@ pub proof fn accepting_is_sound(
     and shows_spent(clock, handover)
   claim ledger.is_open(handover)
   claim ledger.with_member(name, slice, clock).is_sound()
+}
+
+pub spec fn Ledger.after_delivery(
+  self,
+  outcome: Outcome,
+  merged: TreeClock,
+  now: Device,
+) -> Ledger {
+  opaque
+
+  require 0 <= now.name < @members.size
+
+  informed = @with_member(now.name, @members[now.name].slice, merged)
+  match outcome {
+    :accepted(_) => informed.with_member(now.name, now.slice, now.replica.clock)
+    :returned(handover) => informed.with_handover(now.name, :empty, handover)
+    :nothing | :repeated(_) => informed
+  }
+}
+
+// Whatever was true of the messages and of the other devices is still true.
+pub spec fn Ledger.follows(self, earlier: Ledger, name: Int) -> Bool {
+  is_at_most(earlier.peak, @peak)
+    and (every handover in earlier.handovers { @handovers.has(handover) })
+    and @members.size == earlier.members.size
+    and every i, member in earlier.members { i == name or @members[i] == member }
+}
+
+pub proof fn delivery_is_sound(
+  ledger: Ledger,
+  was: Device,
+  message: Message,
+  outcome: Outcome,
+  merged: TreeClock,
+  now: Device,
+) {
+  require ledger.is_sound() and ledger.lists_device(was) and ledger.lists_message(message)
+  require is_maximum(merged, was.replica.clock, message.replica.clock)
+  require now.name == was.name and is_outcome(outcome, was, message.body, merged, now)
+  require every sending in now.outbox {
+    was.outbox.has(sending) or outcome == :returned(sending.handover)
+  }
+
+  spec next = ledger.after_delivery(outcome, merged, now)
+  claim next.is_sound() and next.follows(ledger, now.name)
+  claim next.lists_device(now) and is_at_most(now.replica.clock, next.peak)
+  claim if message.body is :handover(handover) and was.is_at(handover.to) {
+    shows_spent(merged, handover) != ledger.is_open(handover)
+  }
+
+  new_clock_is_sound(ledger, was.name, merged)
+  informed = ledger.with_member(was.name, was.slice, merged)
+  match outcome {
+    :accepted(handover) =>
+      accepting_is_sound(informed, was.name, handover, now.slice, now.replica.clock)
+    :returned(handover) => giving_is_sound(informed, was.name, :empty, handover)
+    :nothing | :repeated(_) => {}
+  }
 }
