@@ -57,16 +57,16 @@ fn from_halves(take left: TreeClock, take right: TreeClock) -> TreeClock {
   :halves(left, right)
 }
 
-fn TreeClock.left(self) -> read TreeClock {
+pub fn TreeClock.left(self) -> read TreeClock {
   if self is :halves(left, _) { left } else { self }
 }
 
-fn TreeClock.right(self) -> read TreeClock {
+pub fn TreeClock.right(self) -> read TreeClock {
   if self is :halves(_, right) { right } else { self }
 }
 
 // Tells the prover where each half's points are on the whole line.
-proof fn halves_of(clock: TreeClock) {
+pub proof fn halves_of(clock: TreeClock) {
   claim every point: Point {
     count_at(clock.left(), point) == count_at(clock, :left(point))
   }

@@ -2,6 +2,7 @@
 // can lose, delay, repeat or misdeliver any message, and leave any device silent for any time.
 import ./clock { is_at_most }
 import ./device { Device, Handover, Message, Name, Outcome, Patience }
+import ./history { History, are_sound, is_exact }
 import ./ledger { Ledger }
 import ./replica { Edit }
 import ./slice { are_apart }
@@ -16,6 +17,7 @@ pub type Fleet {
   pub readonly next_name: Name,
   next_message: MessageId,
   ledger: ProofOnly<Ledger>,
+  history: ProofOnly<History>,
 }
   // No two devices own overlapping slices.
   claim every a, one in @devices {
@@ -34,10 +36,28 @@ pub type Fleet {
   }
   // A device's slice only changes when it makes a clone or gets a message, and never with time.
   claim every method except [clone, deliver] { keeps_slices(old @devices, @devices, none) }
+  // One edit's clock is covered by another's exactly when the second had seen the first.
+  claim every number, first in @history.edits {
+    every second in @history.edits {
+      is_at_most(first.clock, second.clock) == second.seen.has(number)
+    }
+  }
   // The ledger is sound, and it's about these devices and messages.
   claim @ledger.is_sound() and @ledger.members.size == @next_name
   claim every name, device in @devices { device.name == name and @ledger.lists_device(device) }
   claim every _, message in @mail { @ledger.lists_message(message) }
+  // So is the history.
+  claim are_sound(@history.edits, @ledger.peak)
+  claim @history.seen_by_device.size == @next_name
+    and @history.seen_by_message.size == @next_message
+  claim every name, device in @devices {
+    0 <= name < @history.seen_by_device.size
+      and is_exact(device.replica.clock, @history.seen_by_device[name], @history.edits)
+  }
+  claim every id, message in @mail {
+    0 <= id < @history.seen_by_message.size
+      and is_exact(message.replica.clock, @history.seen_by_message[id], @history.edits)
+  }
 
 spec fn keeps_slices(was: Map<Name, Device>, now: Map<Name, Device>, apart_from: Name?) -> Bool {
   every name, device in was {
@@ -54,6 +74,7 @@ pub fn Fleet.new(patience: Patience) -> Fleet {
     next_name: first_name + 1,
     next_message: 0,
     ledger: proof_only(ledger.first_ledger()),
+    history: proof_only(history.first_history()),
   }
 }
 
@@ -71,6 +92,7 @@ pub fn Fleet.clone(edit self, parent: Name) -> NewClone? {
   @ledger = proof_only(@ledger.with_handover(parent, kept, cloning.handover))
   proof ledger.newcomer_is_sound(@ledger)
   @ledger = proof_only(@ledger.with_newcomer())
+  @history = proof_only(@history.with_newcomer())
   @devices[name] = cloning.child
   @next_name += 1
   NewClone { name, handover: cloning.handover }
@@ -79,8 +101,17 @@ pub fn Fleet.clone(edit self, parent: Name) -> NewClone? {
 // Returns none if the device has no slice.
 pub fn Fleet.set(edit self, name: Name, setting: Str, value: Str) -> Edit? {
   require @devices.has(name)
+  claim if result is some(made) {
+    @history.edits.size == (old @history).edits.size + 1
+      and @history.edits[@history.edits.size - 1].clock == made.clock
+  }
 
+  spec was = @devices[name]
   made = try @devices[name].set(setting, value)
+  proof history.editing_is_exact(
+    @history, @ledger.peak, name, was.slice, was.replica.clock, made.clock,
+  )
+  @history = proof_only(@history.with_edit(name, was.replica.clock, made.clock))
   proof ledger.new_clock_is_sound(@ledger, name, made.clock)
   @ledger = proof_only(@ledger.with_member(name, @devices[name].slice, made.clock))
   made
@@ -128,6 +159,23 @@ pub fn Fleet.deliver(edit self, id: MessageId, name: Name) -> Delivery {
   spec merged = was.replica.clock.merge(message.replica.clock)
   reaction = device.receive(message)
   proof ledger.delivery_is_sound(@ledger, was, message, reaction.outcome, merged, device)
+  proof history.merging_is_exact(
+    @history.edits,
+    was.replica.clock,
+    @history.seen_by_device[name],
+    message.replica.clock,
+    @history.seen_by_message[id],
+    merged,
+  )
+  @history = proof_only(@history.with_delivery(id, name))
+  proof history.raising_is_exact(
+    @history.edits,
+    @ledger.peak,
+    device.slice,
+    merged,
+    @history.seen_by_device[name],
+    device.replica.clock,
+  )
   @ledger = proof_only(@ledger.after_delivery(reaction.outcome, merged, device))
 
   var reply: MessageId? = none
@@ -143,8 +191,11 @@ pub fn Fleet.forget(edit self, id: MessageId) { _ = @mail.swap_remove(id) }
 
 fn Fleet.post(edit self, take message: Message) -> MessageId {
   proved require @ledger.lists_message(message)
+  proved require @devices.get(message.sender) is some(sender)
+    and sender.replica.clock == message.replica.clock
 
   id = @next_message
+  @history = proof_only(@history.with_message(message.sender))
   @mail[id] = message
   @next_message += 1
   id

@@ -1,0 +1,164 @@
+// Why clocks agree with the true history. This is only for proofs. Edits are numbered in the order
+// that they're made, and the `seen` lists follow the messages without looking at any clock.
+import ./clock {
+  TreeClock, count_at, halves_of, is_ahead, is_at_most, is_maximum, is_raised_within,
+}
+import ./ledger { maximum }
+import ./point { Point }
+import ./slice { Slice }
+
+// At `mark`, the edit raised the count higher than it had ever been. It has seen itself.
+pub spec data PastEdit { clock: TreeClock, mark: Point, seen: List<Int> }
+
+pub spec data History {
+  edits: List<PastEdit>,
+  seen_by_device: List<List<Int>>,
+  seen_by_message: List<List<Int>>,
+}
+
+pub spec fn first_history() -> History {
+  History { edits: [], seen_by_device: [[]], seen_by_message: [] }
+}
+
+// A new device has seen nothing.
+pub spec fn History.with_newcomer(self) -> History {
+  History { ..self, seen_by_device: @seen_by_device + [[]] }
+}
+
+// A message has seen what its sender had.
+pub spec fn History.with_message(self, sender: Int) -> History {
+  require 0 <= sender < @seen_by_device.size
+
+  History { ..self, seen_by_message: @seen_by_message + [@seen_by_device[sender]] }
+}
+
+// A device sees what each message that it gets had seen.
+pub spec fn History.with_delivery(self, message: Int, name: Int) -> History {
+  require 0 <= message < @seen_by_message.size and 0 <= name < @seen_by_device.size
+
+  seen = @seen_by_device[name] + @seen_by_message[message]
+  History { ..self, seen_by_device: @seen_by_device.with_item_at(name, seen) }
+}
+
+// An edit has seen what its device had.
+pub spec fn History.with_edit(self, name: Int, was: TreeClock, now: TreeClock) -> History {
+  require 0 <= name < @seen_by_device.size
+
+  seen = @seen_by_device[name] + [@edits.size]
+  History {
+    ..self,
+    edits: @edits + [PastEdit { clock: now, mark: point_ahead(now, was), seen }],
+    seen_by_device: @seen_by_device.with_item_at(name, seen),
+  }
+}
+
+pub spec fn point_ahead(a: TreeClock, b: TreeClock) -> Point {
+  opaque
+  match (a, b) {
+    (:flat(_), :flat(_)) => :start
+    (:flat(_), :halves(left, right)) => if is_at_most(a, left) {
+      :right(point_ahead(a, right))
+    } else {
+      :left(point_ahead(a, left))
+    }
+    (:halves(left, right), _) => if is_at_most(left, b.left()) {
+      :right(point_ahead(right, b.right()))
+    } else {
+      :left(point_ahead(left, b.left()))
+    }
+  }
+}
+
+proof fn finds_point_ahead(a: TreeClock, b: TreeClock) {
+  require not is_at_most(a, b)
+  claim count_at(a, point_ahead(a, b)) > count_at(b, point_ahead(a, b))
+}
+
+// The clock covers each edit that has been seen, and falls short of the mark of each other one.
+pub spec fn is_exact(clock: TreeClock, seen: [Int], edits: [PastEdit]) -> Bool {
+  opaque
+  (every number in seen { number < edits.size }) and every number, past in edits {
+    if seen.has(number) {
+      is_at_most(past.clock, clock)
+    } else {
+      count_at(clock, past.mark) < count_at(past.clock, past.mark)
+    }
+  }
+}
+
+// `peak` has the highest count that each point has reached.
+pub spec fn are_sound(edits: [PastEdit], peak: TreeClock) -> Bool {
+  every past in edits {
+    is_exact(past.clock, past.seen, edits)
+      and is_at_most(past.clock, peak)
+      and count_at(past.clock, past.mark) > 0
+  }
+}
+
+pub proof fn merging_is_exact(
+  edits: [PastEdit],
+  a: TreeClock,
+  a_seen: [Int],
+  b: TreeClock,
+  b_seen: [Int],
+  merged: TreeClock,
+) {
+  require is_exact(a, a_seen, edits) and is_exact(b, b_seen, edits) and is_maximum(merged, a, b)
+  claim is_exact(merged, a_seen + b_seen, edits)
+}
+
+// An owner has seen every edit that has its mark in the slice, so raising counts there is harmless.
+pub proof fn raising_is_exact(
+  edits: [PastEdit],
+  peak: TreeClock,
+  slice: Slice,
+  was: TreeClock,
+  seen: [Int],
+  now: TreeClock,
+) {
+  require are_sound(edits, peak) and is_exact(was, seen, edits)
+  require not is_ahead(peak, was, slice) and is_raised_within(now, was, slice)
+  claim is_exact(now, seen, edits)
+}
+
+// A new edit's mark is above the peak, so no clock from before it can seem to have seen it.
+pub proof fn edit_is_unseen(
+  edits: [PastEdit],
+  peak: TreeClock,
+  made: PastEdit,
+  clock: TreeClock,
+  seen: [Int],
+) {
+  require count_at(peak, made.mark) < count_at(made.clock, made.mark)
+  require is_exact(clock, seen, edits) and is_at_most(clock, peak)
+  claim is_exact(clock, seen, edits + [made])
+}
+
+pub proof fn editing_is_exact(
+  history: History,
+  peak: TreeClock,
+  name: Int,
+  slice: Slice,
+  was: TreeClock,
+  now: TreeClock,
+) {
+  require 0 <= name < history.seen_by_device.size and is_at_most(:flat(0), peak)
+  require are_sound(history.edits, peak)
+    and is_exact(was, history.seen_by_device[name], history.edits)
+  require not is_ahead(peak, was, slice)
+    and is_raised_within(now, was, slice)
+    and is_ahead(now, was, slice)
+
+  spec next = history.with_edit(name, was, now)
+  claim is_exact(now, next.seen_by_device[name], next.edits)
+    and are_sound(next.edits, maximum(peak, now))
+  claim count_at(peak, point_ahead(now, was)) < count_at(now, point_ahead(now, was))
+
+  finds_point_ahead(now, was)
+  raising_is_exact(history.edits, peak, slice, was, history.seen_by_device[name], now)
+  made = next.edits[history.edits.size]
+  prove is_exact(now, made.seen, next.edits)
+  prove every past in history.edits { is_exact(past.clock, past.seen, next.edits) } by {
+    edit_is_unseen(history.edits, peak, made, past.clock, past.seen)
+  }
+}
