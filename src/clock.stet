@@ -81,7 +81,6 @@ pub fn TreeClock.is_covered_by(self, other: TreeClock) -> Bool {
   claim result == is_at_most(self, other)
 
   proof halves_of(self)
-  proof halves_of(other)
   if self is :flat(a) and other is :flat(b) { return a <= b }
   @left().is_covered_by(other.left()) and @right().is_covered_by(other.right())
 }
@@ -111,8 +110,6 @@ pub fn TreeClock.is_ahead_of(self, other: TreeClock, slice: Slice) -> Bool {
   claim result == is_ahead(self, other, slice)
 
   proof halves_of(self)
-  proof halves_of(other)
-  proof slice_halves(slice)
   match slice {
     :empty => false
     :whole => not @is_covered_by(other)

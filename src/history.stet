@@ -122,18 +122,6 @@ pub proof fn raising_is_exact(
 }
 
 // A new edit's mark is above the peak, so no clock from before it can seem to have seen it.
-pub proof fn edit_is_unseen(
-  edits: [PastEdit],
-  peak: TreeClock,
-  made: PastEdit,
-  clock: TreeClock,
-  seen: [Int],
-) {
-  require count_at(peak, made.mark) < count_at(made.clock, made.mark)
-  require is_exact(clock, seen, edits) and is_at_most(clock, peak)
-  claim is_exact(clock, seen, edits + [made])
-}
-
 pub proof fn editing_is_exact(
   history: History,
   peak: TreeClock,
@@ -155,10 +143,4 @@ pub proof fn editing_is_exact(
   claim count_at(peak, point_ahead(now, was)) < count_at(now, point_ahead(now, was))
 
   finds_point_ahead(now, was)
-  raising_is_exact(history.edits, peak, slice, was, history.seen_by_device[name], now)
-  made = next.edits[history.edits.size]
-  prove is_exact(now, made.seen, next.edits)
-  prove every past in history.edits { is_exact(past.clock, past.seen, next.edits) } by {
-    edit_is_unseen(history.edits, peak, made, past.clock, past.seen)
-  }
 }

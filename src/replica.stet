@@ -49,7 +49,6 @@ pub fn Replica.set(edit self, owned: Slice, setting: Str, value: Str) -> Edit? {
     not is_replacement(made, kept) and not is_replacement(kept, made)
   }
 
-  prove not is_replacement(made, made)
   @edits.push(made)
   made
 }
