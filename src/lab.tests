@@ -1,0 +1,55 @@
+data Run { lab: Lab, entries: List<Entry> }
+
+fn run(plan: Plan) -> Run {
+  var lab = Lab.new(plan), entries = List<Entry>()
+  while not lab.is_done() {
+    entries.append(lab.step())
+    expect lab.fleet.devices.size <= plan.devices
+  }
+
+  Run { lab, entries }
+}
+
+fn Run.count(self, is_wanted: fn(Event) -> Bool) -> Int {
+  @entries.count(entry => is_wanted(entry.event))
+}
+
+const small = Plan { clones: 20, devices: 6, lifetime: 10, settings: 2, edit_every: 5 }
+
+test "if nothing is lost, the whole line comes back and the clock is one counter" (
+  seed: Int,
+  repeat: Percent,
+) {
+  set_time_limit(120s)
+  done = run(Plan { ..small, seed, repeat, loss: 0, crash_every: 0 })
+  first = done.lab.fleet.devices[first_name]
+  expect first.slice == :whole and first.replica.clock.counters() == 1
+  expect done.count(event => event is :finished) == 20
+  expect done.count(event => event is :accepted(_)) == 40
+  expect done.lab.fleet.mail.is_empty()
+}
+
+test "if every message is lost, no clone starts, and no slice is taken back" {
+  done = run(Plan { ..small, loss: 100, crash_every: 0 })
+  expect done.count(event => event is :never_started) == 20
+  expect done.lab.fleet.devices[first_name].slice.share() == 0.5.powi(20)
+}
+
+test "a device does nothing while it's down" (seed: Int) {
+  set_time_limit(120s)
+  var down = Set<Name>()
+  for entry in run(Plan { ..small, seed, crash_every: 15 }).entries {
+    expect down.swap_remove(entry.device) == (entry.event is :restarted)
+    if entry.event is :crashed { down.add(entry.device) }
+  }
+}
+
+test "a run ends even if devices crash in every round" {
+  done = run(Plan { ..small, clones: 3, crash_every: 1, fatal: each(0, 100), patience: 2 })
+  expect done.count(event => event is :finished | :never_started | :died(_)) == 3
+}
+
+test "a seed repeats a run" {
+  expect run(small).entries == run(small).entries
+  expect run(small).entries != run(Plan { ..small, seed: 2 }).entries
+}
