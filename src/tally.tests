@@ -1,0 +1,59 @@
+import ./fleet { first_name }
+import ./lab { Plan }
+import ./network { Percent }
+
+data Run { lab: Lab, tally: Tally }
+
+fn run(plan: Plan) -> Run {
+  var lab = Lab.new(plan), tally = Tally {}
+  while not lab.is_done() {
+    entries = lab.step()
+    tally.add_round(lab, entries)
+  }
+
+  Run { lab, tally }
+}
+
+const small = Plan { clones: 20, devices: 6, lifetime: 10, settings: 2, edit_every: 5, patience: 5 }
+
+type Loss = Int where 0 <= it <= 70
+
+test "what's held and what's stranded make up the line, with no overlap" (
+  seed: Int,
+  loss: Loss,
+  repeat: Percent,
+  fatal: Percent,
+) {
+  set_time_limit(120s)
+  Run { lab, tally } = run(Plan { ..small, seed, loss, repeat, fatal, crash_every: 30 })
+  var line = lab.fleet.devices[first_name].slice, total = line.share()
+  for stranded in tally.stranded {
+    line = line.union(stranded.slice)
+    total += stranded.slice.share()
+  }
+
+  expect line == :whole and total == 1.0
+  expect tally.handovers - tally.accepted == tally.stranded.count(each => each.cause is not :died)
+}
+
+test "each lost grant strands half of what the first device had left" {
+  tally = run(Plan { ..small, clones: 3, loss: 100, crash_every: 0 }).tally
+  expect tally.stranded.map(each => (each.cause, each.slice.share()))
+    == [(:lost_grant(1), 0.5), (:lost_grant(2), 0.25), (:lost_grant(3), 0.125)]
+}
+
+test "a device that's on its own has no conflicts, and busy ones do" {
+  alone = run(Plan { ..small, clones: 3, loss: 100 }).tally
+  expect alone.settings.size == 2
+    and alone.settings.all((_, counts) => counts.in_conflict.is_empty())
+
+  busy = run(small).tally
+  expect busy.settings.all((_, counts) => 2 <= counts.in_conflict.size <= counts.edits)
+}
+
+test "clocks don't grow with the number of past devices" {
+  set_time_limit(120s)
+  tally = run(Plan { ..small, clones: 300, patience: 20, loss: 0, crash_every: 0 }).tally
+  expect tally.periods.size == 11
+  expect tally.periods.all(period => period.most_counters <= 3 * small.devices)
+}
