@@ -1,5 +1,6 @@
 // The device lab: it clones, uses, crashes and retires devices at random, a round at a time. All
 // that it does to them goes through the fleet, so the fleet's claims hold for every run.
+import cli
 import random
 import ./device { Device, Handover, Name }
 import ./fleet { Fleet, MessageId, first_name }
@@ -27,6 +28,8 @@ pub data Plan {
   delay: Rounds = 3,                  // the most rounds that a message takes
   patience: Rounds = 20,              // rounds that a device keeps resending a handover
 }
+
+pub Plan is cli.Cli
 
 pub type Event =
   | cloned(Name, Handover)
