@@ -6,7 +6,8 @@
 import ./point { Point }
 import ./slice { Slice, has_point }
 
-pub type TreeClock = flat(Int) | halves(TreeClock, TreeClock)
+// Every message and edit has a clock, so copies share their branches.
+pub type TreeClock = flat(Int) | halves(Frozen<TreeClock>, Frozen<TreeClock>)
 
 pub type Order = same | before | after | concurrent
 
@@ -54,7 +55,7 @@ fn from_halves(take left: TreeClock, take right: TreeClock) -> TreeClock {
   }
 
   if left is :flat(a) and right is :flat(b) and a == b { return left }
-  :halves(left, right)
+  :halves(Frozen.of(left), Frozen.of(right))
 }
 
 pub fn TreeClock.left(self) -> read TreeClock {

@@ -4,7 +4,10 @@ type Cells = [Count; 8]
 
 fn clock_of(cells: [Int]) -> TreeClock {
   if cells.all(count => count == cells[0]) { return :flat(cells[0]) }
-  :halves(clock_of(cells[..cells.size / 2]), clock_of(cells[cells.size / 2..]))
+  :halves(
+    Frozen.of(clock_of(cells[..cells.size / 2])),
+    Frozen.of(clock_of(cells[cells.size / 2..])),
+  )
 }
 
 fn counts(cells: Cells) -> List<Int> { cells.map(count => Int(count)) }
