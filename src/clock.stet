@@ -58,16 +58,16 @@ fn from_halves(take left: TreeClock, take right: TreeClock) -> TreeClock {
   :halves(Frozen.of(left), Frozen.of(right))
 }
 
-pub fn TreeClock.left(self) -> read TreeClock {
+fn TreeClock.left(self) -> read TreeClock {
   if self is :halves(left, _) { left } else { self }
 }
 
-pub fn TreeClock.right(self) -> read TreeClock {
+fn TreeClock.right(self) -> read TreeClock {
   if self is :halves(_, right) { right } else { self }
 }
 
 // Tells the prover where each half's points are on the whole line.
-pub proof fn halves_of(clock: TreeClock) {
+proof fn halves_of(clock: TreeClock) {
   claim every point: Point {
     count_at(clock.left(), point) == count_at(clock, :left(point))
   }
@@ -104,6 +104,32 @@ pub fn TreeClock.merge(self, other: TreeClock) -> TreeClock {
 
   if self is :flat(a) and other is :flat(b) { return :flat(max(a, b)) }
   from_halves(@left().merge(other.left()), @right().merge(other.right()))
+}
+
+pub fn TreeClock.count(self, point: Point) -> Int {
+  claim result == count_at(self, point)
+
+  match self {
+    :flat(count) => count
+    :halves(left, right) => if point.is_in_right_half() {
+      right.count(point.within_half())
+    } else {
+      left.count(point.within_half())
+    }
+  }
+}
+
+// Returns a point where this clock has a higher count than `other`, if there is one.
+pub fn TreeClock.point_ahead_of(self, other: TreeClock) -> Point? {
+  claim if result is some(point) { count_at(self, point) > count_at(other, point) }
+  claim if result is none { is_at_most(self, other) }
+
+  if self is :flat(a) and other is :flat(b) {
+    return if a > b { :start } else { none }
+  }
+
+  if @left().point_ahead_of(other.left()) is some(point) { return point.in_left_half() }
+  :right(try @right().point_ahead_of(other.right()))
 }
 
 // Whether this clock has seen something happen in the slice that `other` hasn't.

@@ -108,10 +108,8 @@ pub fn Fleet.set(edit self, name: Name, setting: Str, value: Str) -> Edit? {
 
   spec was = @devices[name]
   made = try @devices[name].set(setting, value)
-  proof history.editing_is_exact(
-    @history, @ledger.peak, name, was.slice, was.replica.clock, made.clock,
-  )
-  @history = proof_only(@history.with_edit(name, was.replica.clock, made.clock))
+  proof history.editing_is_exact(@history, @ledger.peak, name, was.slice, was.replica.clock, made)
+  @history = proof_only(@history.with_edit(name, made))
   proof ledger.new_clock_is_sound(@ledger, name, made.clock)
   @ledger = proof_only(@ledger.with_member(name, @devices[name].slice, made.clock))
   made

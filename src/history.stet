@@ -1,10 +1,9 @@
 // Why clocks agree with the true history. This is only for proofs. Edits are numbered in the order
 // that they're made, and the `seen` lists follow the messages without looking at any clock.
-import ./clock {
-  TreeClock, count_at, halves_of, is_ahead, is_at_most, is_maximum, is_raised_within,
-}
+import ./clock { TreeClock, count_at, is_ahead, is_at_most, is_maximum, is_raised_within }
 import ./ledger { maximum }
 import ./point { Point }
+import ./replica { Edit }
 import ./slice { Slice }
 
 // At `mark`, the edit raised the count higher than it had ever been. It has seen itself.
@@ -41,37 +40,15 @@ pub spec fn History.with_delivery(self, message: Int, name: Int) -> History {
 }
 
 // An edit has seen what its device had.
-pub spec fn History.with_edit(self, name: Int, was: TreeClock, now: TreeClock) -> History {
+pub spec fn History.with_edit(self, name: Int, made: Edit) -> History {
   require 0 <= name < @seen_by_device.size
 
   seen = @seen_by_device[name] + [@edits.size]
   History {
     ..self,
-    edits: @edits + [PastEdit { clock: now, mark: point_ahead(now, was), seen }],
+    edits: @edits + [PastEdit { clock: made.clock, mark: made.mark, seen }],
     seen_by_device: @seen_by_device.with_item_at(name, seen),
   }
-}
-
-pub spec fn point_ahead(a: TreeClock, b: TreeClock) -> Point {
-  opaque
-  match (a, b) {
-    (:flat(_), :flat(_)) => :start
-    (:flat(_), :halves(left, right)) => if is_at_most(a, left) {
-      :right(point_ahead(a, right))
-    } else {
-      :left(point_ahead(a, left))
-    }
-    (:halves(left, right), _) => if is_at_most(left, b.left()) {
-      :right(point_ahead(right, b.right()))
-    } else {
-      :left(point_ahead(left, b.left()))
-    }
-  }
-}
-
-proof fn finds_point_ahead(a: TreeClock, b: TreeClock) {
-  require not is_at_most(a, b)
-  claim count_at(a, point_ahead(a, b)) > count_at(b, point_ahead(a, b))
 }
 
 // The clock covers each edit that has been seen, and falls short of the mark of each other one.
@@ -128,19 +105,16 @@ pub proof fn editing_is_exact(
   name: Int,
   slice: Slice,
   was: TreeClock,
-  now: TreeClock,
+  made: Edit,
 ) {
   require 0 <= name < history.seen_by_device.size and is_at_most(:flat(0), peak)
   require are_sound(history.edits, peak)
     and is_exact(was, history.seen_by_device[name], history.edits)
-  require not is_ahead(peak, was, slice)
-    and is_raised_within(now, was, slice)
-    and is_ahead(now, was, slice)
+  require not is_ahead(peak, was, slice) and is_raised_within(made.clock, was, slice)
+  require count_at(made.clock, made.mark) > count_at(was, made.mark)
 
-  spec next = history.with_edit(name, was, now)
-  claim is_exact(now, next.seen_by_device[name], next.edits)
-    and are_sound(next.edits, maximum(peak, now))
-  claim count_at(peak, point_ahead(now, was)) < count_at(now, point_ahead(now, was))
-
-  finds_point_ahead(now, was)
+  spec next = history.with_edit(name, made)
+  claim is_exact(made.clock, next.seen_by_device[name], next.edits)
+  claim are_sound(next.edits, maximum(peak, made.clock))
+  claim count_at(peak, made.mark) < count_at(made.clock, made.mark)
 }

@@ -1,10 +1,10 @@
 // One device's copy of the shared settings.
-import ./clock { TreeClock, is_ahead, is_at_most, is_maximum, is_raised_within }
+import ./clock { TreeClock, count_at, is_ahead, is_at_most, is_maximum, is_raised_within }
 import ./point { Point }
 import ./slice { Slice, has_point, is_tidy, tidy_is_empty }
 
-// `clock` is the device's clock just after it made the edit.
-pub data Edit { setting: Text, value: Text, clock: TreeClock }
+// `clock` is the device's clock just after it made the edit, which raised the count at `mark`.
+pub data Edit { value: Text, setting: Text, clock: TreeClock, mark: Frozen<Point> }
 
 // `edits` has those that nothing has replaced yet. Several for one setting are a conflict.
 pub type Replica { pub readonly clock: TreeClock, pub readonly edits: List<Edit> }
@@ -21,10 +21,13 @@ pub spec fn is_replacement(later: Edit, earlier: Edit) -> Bool {
     and not is_at_most(later.clock, earlier.clock)
 }
 
+// A clock that hasn't seen an edit falls short at its mark, which saves comparing most whole trees.
 fn Edit.replaces(self, other: Edit) -> Bool {
   claim result == is_replacement(self, other)
 
-  @setting == other.setting and @clock.compare(other.clock) is :after
+  @setting == other.setting
+    and @clock.count(other.mark) >= other.clock.count(other.mark)
+    and @clock.compare(other.clock) is :after
 }
 
 // Gives the setting a new value, which settles any conflict that this replica has for it. Returns
@@ -37,13 +40,15 @@ pub fn Replica.set(edit self, owned: Slice, setting: Str, value: Str) -> Edit? {
       and made.value == value
       and made.clock == @clock
       and is_raised_within(@clock, old @clock, owned)
-      and is_ahead(@clock, old @clock, owned)
+      and count_at(@clock, made.mark) > count_at(old @clock, made.mark)
       and @edits == (old @edits).filter(kept => kept.setting != setting) + [made]
   }
 
   proof tidy_is_empty(owned)
-  @clock = try @clock.advance(owned)
-  made = Edit { setting, value, clock: @clock }
+  clock = try @clock.advance(owned)
+  mark = clock.point_ahead_of(@clock) else panic("an event raises some count")
+  made = Edit { setting, value, clock, mark: Frozen.of(mark) }
+  @clock = clock
   @edits.retain(kept => kept.setting != setting)
   prove every kept in @edits {
     not is_replacement(made, kept) and not is_replacement(kept, made)
