@@ -86,13 +86,14 @@ pub fn Lab.is_done(self) -> Bool {
 pub fn Lab.step(edit self) -> List<Entry> {
   @round += 1
   @restart_devices()
-  running =
+  var running =
     @emulators.filter_map((name, emulator) => if emulator.down_until is none { name } else { none })
   for arrival in @network.take_arrivals(@round) {
     if @receiver(arrival.id, running) is some(name) { @deliver(arrival.id, name) }
     if not arrival.comes_again { @fleet.forget(arrival.id) }
   }
 
+  @rng.shuffle(edit running)  // Otherwise the first few devices would make most of the clones.
   for name in running {
     @look_for_conflicts(name)
     @use_device(name)

@@ -43,7 +43,7 @@ test "each lost grant strands half of what the first device had left" {
 }
 
 test "a device that's on its own has no conflicts, and busy ones do" {
-  alone = run(Plan { ..small, clones: 3, loss: 100 }).tally
+  alone = run(Plan { ..small, clones: 3, loss: 100, edit_every: 1 }).tally
   expect alone.settings.size == 2
     and alone.settings.all((_, counts) => counts.in_conflict.is_empty())
 
