@@ -27,6 +27,7 @@ pub data Plan {
   repeat: Percent = 10,               // percent of messages that arrive again, much later
   delay: Rounds = 3,                  // the most rounds that a message takes
   patience: Rounds = 20,              // rounds that a device keeps resending a handover
+  trace: Bool = false,                // print each event before the report
 }
 
 pub Plan is cli.Cli

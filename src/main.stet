@@ -9,6 +9,10 @@ fn main() -> u8 {
   var lab = Lab.new(plan), tally = Tally {}
   while not lab.is_done() {
     entries = lab.step()
+    if plan.trace {
+      for entry in entries { Console.print(report.trace_line(entry)) }
+    }
+
     tally.add_round(lab, entries)
   }
 

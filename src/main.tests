@@ -40,3 +40,30 @@ test "an option that's out of range is refused" with scenarios {
     }
   })
 }
+
+// In round 13, device 0 gets clone 1's return again, after it has given that slice to clone 2.
+test "a trace tells what each device did" with scenarios {
+  with_tool(() => {
+    options = "--clones 2 --lifetime 10 --settings 1 --edit-every 12 --crash-every 30 --delay 1"
+    expect run_command("--trace {options} --fatal 50 --seed 3").stdout.starts_with("""
+      round 8: device 0 makes clone 1, and sends it 0.1*
+      round 9: device 1 accepts 0.1*
+      round 10: device 1 ignores a repeated handover of 0.1*
+      round 10: device 0 sets setting-1 to v1
+      round 11: device 1 retires, and sends back 0.1*
+      round 12: device 0 accepts 0.1*
+      round 12: device 0 makes clone 2, and sends it 0.1*
+      round 13: device 2 accepts 0.1*
+      round 13: device 0 ignores a repeated handover of 0.1*
+      round 13: device 1 is discarded
+      round 14: device 2 ignores a repeated handover of 0.1*
+      round 15: device 2 retires, and sends back 0.1*
+      round 16: device 0 accepts 0.1*
+      round 17: device 0 ignores a repeated handover of 0.1*
+      round 17: device 0 sets setting-1 to v2
+      round 17: device 0 crashes
+      round 17: device 2 is discarded
+      2 clones came and went in 29 rounds, with seed 3.
+      """)
+  })
+}

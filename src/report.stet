@@ -1,9 +1,30 @@
 // The text that the command prints.
 import unicode
 import ./fleet { first_name }
-import ./lab { Lab }
+import ./lab { Entry, Event, Lab }
 import ./slice { Slice }
 import ./tally { Stranded, Tally }
+
+pub fn trace_line(entry: Entry) -> Text {
+  "round {entry.round}: device {entry.device} {action(entry.event)}"
+}
+
+fn action(event: Event) -> Text {
+  match event {
+    :cloned(clone, handover) => "makes clone {clone}, and sends it {intervals(handover.slice)}"
+    :edited(made) => "sets {made.setting} to {made.value}"
+    :found_conflict(setting, values) => "finds a conflict in {setting}: {values.join(" or ")}"
+    :returned(handover) => "retires, and sends back {intervals(handover.slice)}"
+    :accepted(handover) => "accepts {intervals(handover.slice)}"
+    :ignored_repeat(handover) => "ignores a repeated handover of {intervals(handover.slice)}"
+    :finished => "is discarded"
+    :never_started => "is discarded, as its slice never came"
+    :crashed => "crashes"
+    :restarted => "restarts"
+    :died(:empty) => "dies with no slice"
+    :died(slice) => "dies with {intervals(slice)}"
+  }
+}
 
 // Describes a run that has ended.
 pub fn summary(lab: Lab, tally: Tally) -> Text {
