@@ -1,0 +1,11 @@
+#!/bin/sh
+# Runs the built program, $PROGRAM, on large labs.
+set -eu
+
+# Hundreds of devices at once.
+"$PROGRAM" --clones 300 --devices 200 --crash-every 0 > out
+grep -qF 'Device 0 ends with 100% of the line, and a clock of 1 counter.' out
+
+# Every handover is lost, so the first device's slice is halved a thousand times.
+"$PROGRAM" --clones 1000 --loss 100 > out
+grep -qF 'Stranded slices: 1,000, with >99.99% of the line' out
