@@ -19,3 +19,20 @@
    seen each other are all kept, and shown as a conflict.
 5. Devices that come and go leave nothing behind: once every slice is back, the clock is one counter.
 6. Every part of the number line is either held by a device or reported as stranded.
+
+## Other rules
+
+- Device 0 starts with the whole line. It never retires, and comes back from every crash.
+- A device that's down misses its messages, for up to twice `--patience` rounds.
+- A clone can't edit or be cloned until its slice arrives. The lab discards one that has waited for
+  `--patience` plus `--delay` rounds.
+- A retiring device keeps its slice until an heir answers. It asks each candidate for `--patience`
+  rounds, and asks the last one, device 0, for as long as it takes.
+- A handover that's no longer being resent is still accepted if a copy arrives.
+- A message is repeated at most once, up to 20 times `--delay` rounds later.
+- Each device gossips once a round, to one other at random. Edits that a device hadn't passed on
+  when it died are lost.
+- No value wins a conflict. All stay until a device that has seen them edits that setting.
+- An edit counts as in conflict if some device, at its turn in a round, held it beside a rival.
+- A run ends when every clone has gone and no message is on its way. The final values are device 0's.
+- A run exits with 0 whatever was stranded, and with 2 for a bad option.

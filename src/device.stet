@@ -16,8 +16,7 @@ pub type Name = Int
 pub type Patience = Int where it >= 1
 
 // A slice is returned to whoever holds a point, since the device that held it may retire meanwhile.
-// What a device has seen goes along with its slice, so each holder knows what earlier ones
-// accepted.
+// A clock goes along with each slice, so a holder knows what the earlier holders accepted.
 pub type Address = device(Name) | holder(Point)
 
 // A slice on its way to a new owner, with the old owner's clock when it gave the slice up.

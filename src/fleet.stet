@@ -144,7 +144,8 @@ pub fn Fleet.deliver(edit self, id: MessageId, name: Name) -> Delivery {
   require @mail.has(id) and @devices.has(name)
   claim keeps_slices(old @devices, @devices, name)
 
-  // A handover that reaches its address is accepted if, and only if, it hasn't been before.
+  // A handover that reaches its address is accepted exactly if it's still open, unless that
+  // device has retired.
   claim if old @mail[id].body is :handover(handover)
       and (old @devices)[name].is_at(handover.to)
       and (old @devices)[name].phase is not :retired {
