@@ -35,4 +35,5 @@
 - No value wins a conflict. All stay until a device that has seen them edits that setting.
 - An edit counts as in conflict if some device, at its turn in a round, held it beside a rival.
 - A run ends when every clone has gone and no message is on its way. The final values are device 0's.
+- The report shows only the first interval of a slice that has three or more. `--trace` has them all.
 - A run exits with 0 whatever was stranded, and with 2 for a bad option.

@@ -108,7 +108,7 @@ fn stranded_slices(lab: Lab, tally: Tally) -> Text {
       stranded.round.with_commas(),
       percent(stranded.slice),
       cause(stranded),
-      intervals(stranded.slice),
+      first_intervals(stranded.slice),
     ])
   }
 
@@ -132,5 +132,11 @@ fn percent(slice: Slice) -> Text {
 }
 
 fn intervals(slice: Slice) -> Text { slice.intervals().join(" ") }
+
+// After many losses a slice can be in dozens of pieces, which wouldn't fit in a table.
+fn first_intervals(slice: Slice) -> Text {
+  all = slice.intervals()
+  if all.size <= 2 { intervals(slice) } else { "{all[0]} and {all.size - 1} more" }
+}
 
 fn counted(count: Int, noun: Str) -> Text { count.with_noun(noun, "{noun}s") }

@@ -14,3 +14,10 @@ test "a tiny slice isn't shown as nothing, nor the rest as everything" {
   expect percent(tiny) == "<0.01%" and percent(rest) == ">99.99%"
   expect percent(rest.union(tiny)) == "100%"
 }
+
+test "the table abbreviates a slice that's in many pieces" {
+  quarter = Slice.halves(:whole, :empty)
+  two = Slice.halves(quarter, quarter)
+  expect first_intervals(two) == "0.00* 0.10*"
+  expect first_intervals(:halves(two, two)) == "0.000* and 3 more"
+}
