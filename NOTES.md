@@ -19,6 +19,7 @@
    seen each other are all kept, and shown as a conflict.
 5. Devices that come and go leave nothing behind: once every slice is back, the clock is one counter.
 6. Every part of the number line is either held by a device or reported as stranded.
+7. If no message is lost and no device crashes, every slice comes back, whatever the patience.
 
 ## Other rules
 
@@ -28,6 +29,8 @@
   `--patience` plus `--delay` rounds.
 - A retiring device keeps its slice until an heir answers. It asks each candidate for `--patience`
   rounds, and asks the last one, device 0, for as long as it takes.
+- An heir stays for twice `--delay` rounds after it answers, so that the slice can reach it. It
+  can't retire meanwhile, so clones last somewhat longer than `--lifetime`.
 - A handover that's no longer being resent is still accepted if a copy arrives.
 - A message is repeated at most once, up to 20 times `--delay` rounds later.
 - Each device gossips once a round, to one other at random. Edits that a device hadn't passed on

@@ -28,8 +28,9 @@ The default run takes under a second, and 500 clones with 300 devices at a time 
 
 A device gives a slice up before it sends it, and never takes it back. Whoever accepts the slice
 records an event in it, so their clock shows any repeat to be spent, with no list of past handovers.
-A retiring device addresses its slice to whoever holds its parent's first point. That point only
-ever changes hands along with a clock, so a later holder recognizes the repeat too.
+A retiring device asks for whoever holds its parent's first point. That heir answers with its own
+first point, and stays long enough for the slice to arrive. The slice is addressed to that point,
+which only ever changes hands along with a clock, so a later holder recognizes the repeat too.
 
 In src/, `slice` and `clock` are the trees, `replica` is a device's settings, and `device` is the
 protocol. `fleet` holds all the devices and messages, and its claims are the main rules. `ledger`
@@ -59,8 +60,9 @@ These are proved of single operations:
 
 - Each device holds exactly the edits that it has seen and that nothing it has seen replaces. This
   is compared with a model that has no clocks, on a hostile network.
-- If nothing is lost, every slice comes back and the clock shrinks to one counter. Nothing is proved
-  about clock sizes over a run, or about a retiring device finding an heir.
+- If no message is lost and no device crashes, every slice comes back, whatever the patience, and
+  the clock shrinks to one counter. Nothing is proved about clock sizes over a run, or about a
+  retiring device finding an heir.
 - The simulation and its report, including that the stranded slices are just what device 0 lacks.
 
 Overflow of a count and the depth of a tree are checked at run time.

@@ -15,6 +15,10 @@ pub type Name = Int
 // How many rounds a device keeps trying, when it gets no answer.
 pub type Patience = Int where it >= 1
 
+// `round_trip` is the most rounds that a message and its answer take, if neither is lost. A wrong
+// one may strand a slice, but never gives it two owners.
+pub data Timing { patience: Patience, round_trip: Size }
+
 // A slice is returned to whoever holds a point, since the device that held it may retire meanwhile.
 // A clock goes along with each slice, so a holder knows what the earlier holders accepted.
 pub type Address = device(Name) | holder(Point)
@@ -32,7 +36,7 @@ pub type Body =
   | handover(Handover)
   | receipt(Name)       // tells this device that its handover is spent, by the message's clock
   | seek_heir(Point)    // asks whether the holder of this point is there to take a slice back
-  | offer(Name, Point)  // tells this device that it is
+  | offer(Name, Point)  // tells this device that it is, and gives its own first point
 
 // Every message carries all that its sender has seen.
 pub type Message {
@@ -69,10 +73,13 @@ pub type Device {
   pub readonly replica: Replica,
   pub readonly outbox: List<Sending>,
   home: Point?,  // the first point of its parent's slice, or none if it has no parent
-  patience: Patience,
+  timing: Timing,
+  rounds_promised: Size = 0,  // how long it stays for a slice that it has offered to take
 }
   claim is_tidy(@slice) and (@slice is :empty) == (@phase is :waiting | :retired)
   claim every sending in @outbox { is_at_most(sending.handover.clock, @replica.clock) }
+  // An heir doesn't start to leave while a slice may be on its way to it.
+  claim @rounds_promised == 0 or @phase is :active
 
 // What a message made a device do, apart from learning what its sender had seen.
 pub type Outcome = nothing | accepted(Handover) | repeated(Handover) | returned(Handover)
@@ -80,7 +87,7 @@ pub type Outcome = nothing | accepted(Handover) | repeated(Handover) | returned(
 pub data Reaction { outcome: Outcome = :nothing, reply: Message? = none }
 
 // The device that all the others descend from. It starts with the whole line.
-pub fn Device.first(name: Name, patience: Patience) -> Device {
+pub fn Device.first(name: Name, timing: Timing) -> Device {
   Device {
     name,
     phase: :active,
@@ -88,7 +95,7 @@ pub fn Device.first(name: Name, patience: Patience) -> Device {
     replica: Replica.new(),
     outbox: [],
     home: none,
-    patience,
+    timing,
   }
 }
 
@@ -102,11 +109,13 @@ pub fn Device.clone(edit self, name: Name) -> Cloning? {
       and are_apart(@slice, cloning.handover.slice)
   }
 
+  claim @slice.first_point() == (old @slice).first_point()
+
   if @phase is not :active { return none }
   (kept, given) = @slice.split()
   handover = Handover { to: :device(name), slice: given, clock: @replica.clock }
   @slice = kept
-  @outbox.push(Sending { handover, rounds_left: @patience })
+  @outbox.push(Sending { handover, rounds_left: @timing.patience })
   child = Device {
     name,
     phase: :waiting,
@@ -114,7 +123,7 @@ pub fn Device.clone(edit self, name: Name) -> Cloning? {
     replica: Replica.new(),
     outbox: [],
     home: kept.first_point(),
-    patience: @patience,
+    timing: @timing,
   }
 
   Cloning { child, handover }
@@ -127,11 +136,11 @@ pub fn Device.set(edit self, setting: Str, value: Str) -> Edit? {
   @replica.set(@slice, setting, value)
 }
 
-// Starts to look for an heir. Returns false unless this is an active clone.
+// Starts to look for an heir. Returns false unless this is an active clone that expects no slice.
 pub fn Device.retire(edit self) -> Bool {
-  if @phase is not :active { return false }
+  if @phase is not :active or @rounds_promised > 0 { return false }
   heir = @home else return false
-  @phase = :leaving(Search { heir, rounds_left: @patience })
+  @phase = :leaving(Search { heir, rounds_left: @timing.patience })
   true
 }
 
@@ -147,9 +156,10 @@ pub fn Device.tick(edit self) -> List<Message> {
   var messages = @outbox.map(sending => @message(:handover(sending.handover)))
   for edit sending in @outbox { sending.rounds_left -= 1 }
   @outbox.retain(sending => sending.rounds_left > 0)
+  if @rounds_promised > 0 { @rounds_promised -= 1 }
   if @phase is :leaving(search) {
     messages.push(@message(:seek_heir(search.heir)))
-    @phase = :leaving(search.next_round(@patience))
+    @phase = :leaving(search.next_round(@timing.patience))
   }
 
   messages.push(@message(:gossip))
@@ -232,9 +242,7 @@ pub fn Device.receive(edit self, message: Message) -> Reaction {
       outcome = @accept(handover)
       Reaction { outcome, reply: @message(:receipt(message.sender)) }
     }
-    :seek_heir(point) if @phase is :active => Reaction {
-      reply: @message(:offer(message.sender, point)),
-    }
+    :seek_heir(_) if @phase is :active => Reaction { reply: @offer_to_inherit(message.sender) }
     :offer(_, point) if @phase is :leaving(_) => Reaction {
       outcome: :returned(@return_slice(point)),
     }
@@ -254,13 +262,23 @@ fn Device.accept(edit self, handover: Handover) -> Outcome {
   :accepted(handover)
 }
 
+// A return that arrives while its address is changing hands finds nobody, and may not be sent
+// again. So an heir gives its first point, which never goes to a clone, and stays for a round trip.
+fn Device.offer_to_inherit(edit self, leaver: Name) -> Message {
+  proved require @phase is :active
+
+  first = @slice.first_point() else panic("an active device has a slice")
+  @rounds_promised = @timing.round_trip
+  @message(:offer(leaver, first))
+}
+
 fn Device.return_slice(edit self, heir: Point) -> Handover {
   proved require @phase is :leaving(_)
 
   handover = Handover { to: :holder(heir), slice: @slice, clock: @replica.clock }
   @slice = :empty
   @phase = :retired
-  @outbox.push(Sending { handover, rounds_left: @patience })
+  @outbox.push(Sending { handover, rounds_left: @timing.patience })
   handover
 }
 

@@ -1,5 +1,8 @@
 const patience = 3
 
+// Most of these tests deliver a message at once, so an heir has nothing to wait for.
+const timing = Timing { patience, round_trip: 0 }
+
 fn Device.child(edit self, name: Name) -> Device {
   (@clone(name) else panic("only an active device can be cloned")).child
 }
@@ -18,7 +21,7 @@ fn Device.running_child(edit self, name: Name) -> Device {
 }
 
 test "a clone gets half of its parent's slice, and its settings" {
-  var parent = Device.first(0, patience)
+  var parent = Device.first(0, timing)
   _ = parent.set("locale", "fr")
   var child = parent.child(1)
   expect parent.slice.intervals() == ["0.0*"]
@@ -33,7 +36,7 @@ test "a clone gets half of its parent's slice, and its settings" {
 }
 
 test "only the clone that it's meant for accepts a handover" {
-  var parent = Device.first(0, patience)
+  var parent = Device.first(0, timing)
   _ = parent.child(1)
   var other = parent.child(2)
   grant = parent.next_message()
@@ -42,7 +45,7 @@ test "only the clone that it's meant for accepts a handover" {
 }
 
 test "a repeated handover doesn't restore a part that has been given on" {
-  var parent = Device.first(0, patience)
+  var parent = Device.first(0, timing)
   var child = parent.child(1)
   grant = parent.next_message()
   expect child.receive(grant).outcome is :accepted(_)
@@ -53,7 +56,7 @@ test "a repeated handover doesn't restore a part that has been given on" {
 }
 
 test "gossip does for a receipt that was lost" {
-  var parent = Device.first(0, patience)
+  var parent = Device.first(0, timing)
   var child = parent.child(1)
   _ = child.receive(parent.next_message())
   _ = parent.receive(child.next_message())
@@ -61,7 +64,7 @@ test "gossip does for a receipt that was lost" {
 }
 
 test "a parent that gives up doesn't take the slice back, and a late handover still works" {
-  var parent = Device.first(0, patience)
+  var parent = Device.first(0, timing)
   var child = parent.child(1)
   grant = parent.next_message()
   for _ in 1..patience { expect parent.next_message() == grant }
@@ -78,7 +81,7 @@ fn Device.leave_to(edit self, edit heir: Device) -> Message {
 }
 
 test "a clone returns its slice and its edits, and the clock shrinks back" {
-  var parent = Device.first(0, patience)
+  var parent = Device.first(0, timing)
   var child = parent.running_child(1)
   _ = child.set("locale", "de")
   returning = child.leave_to(edit parent)
@@ -91,13 +94,13 @@ test "a clone returns its slice and its edits, and the clock shrinks back" {
 }
 
 test "only an active clone retires" {
-  var parent = Device.first(0, patience)
+  var parent = Device.first(0, timing)
   var child = parent.child(1)
   expect not parent.retire() and not child.retire()
 }
 
 test "a return that's repeated after the slice has gone to a new clone is ignored" {
-  var parent = Device.first(0, patience)
+  var parent = Device.first(0, timing)
   var child = parent.running_child(1)
   returning = child.leave_to(edit parent)
   expect parent.receive(returning).outcome is :accepted(_)
@@ -108,7 +111,7 @@ test "a return that's repeated after the slice has gone to a new clone is ignore
 }
 
 test "a grant that's repeated after the clone has retired is ignored" {
-  var parent = Device.first(0, patience)
+  var parent = Device.first(0, timing)
   var child = parent.child(1)
   grant = parent.next_message()
   _ = child.receive(grant)
@@ -117,7 +120,7 @@ test "a grant that's repeated after the clone has retired is ignored" {
 }
 
 test "if the parent retires too, a return is accepted once, by one of them" {
-  var first = Device.first(0, patience)
+  var first = Device.first(0, timing)
   var parent = first.running_child(1)
   var child = parent.running_child(2)
   returning = child.leave_to(edit parent)
@@ -131,7 +134,7 @@ test "if the parent retires too, a return is accepted once, by one of them" {
 }
 
 test "a silent parent keeps its slice, and its clone's goes to an ancestor" {
-  var first = Device.first(0, patience)
+  var first = Device.first(0, timing)
   var parent = first.running_child(1)
   var child = parent.running_child(2)
   expect child.retire()
@@ -140,4 +143,30 @@ test "a silent parent keeps its slice, and its clone's goes to an ancestor" {
   _ = child.receive(first.reply_to(child.next_message()))
   _ = first.receive(child.next_message())
   expect first.slice.intervals() == ["0.0*", "0.11*"] and parent.slice.intervals() == ["0.10*"]
+}
+
+test "an heir stays for a round trip after its offer, and can then leave" {
+  var first = Device.first(0, Timing { patience: 1, round_trip: 4 })
+  var parent = first.running_child(1)
+  var child = parent.running_child(2)
+  returning = child.leave_to(edit parent)
+
+  for _ in 0..4 {
+    expect not parent.retire()
+    _ = parent.tick()
+  }
+
+  expect parent.receive(returning).outcome is :accepted(_)
+  expect parent.retire()
+}
+
+test "a return finds its heir, though the point that was sought has gone to a new clone" {
+  var first = Device.first(0, timing)
+  var parent = first.running_child(1)
+  var child = parent.running_child(2)
+  _ = first.receive(parent.leave_to(edit first))
+  returning = child.leave_to(edit first)
+
+  expect first.running_child(3).slice.intervals() == ["0.10*"]
+  expect first.receive(returning).outcome is :accepted(_)
 }

@@ -1,7 +1,7 @@
 // All the devices, and the messages that they've sent. The caller chooses what happens next, so it
 // can lose, delay, repeat or misdeliver any message, and leave any device silent for any time.
 import ./clock { is_at_most }
-import ./device { Device, Handover, Message, Name, Outcome, Patience }
+import ./device { Device, Handover, Message, Name, Outcome, Timing }
 import ./history { History, are_sound, is_exact }
 import ./ledger { Ledger }
 import ./replica { Edit }
@@ -65,9 +65,9 @@ spec fn keeps_slices(was: Map<Name, Device>, now: Map<Name, Device>, apart_from:
   }
 }
 
-pub fn Fleet.new(patience: Patience) -> Fleet {
+pub fn Fleet.new(timing: Timing) -> Fleet {
   var devices = Map<Name, Device>()
-  devices[first_name] = Device.first(first_name, patience)
+  devices[first_name] = Device.first(first_name, timing)
   Fleet {
     devices,
     mail: Map(),
@@ -115,7 +115,7 @@ pub fn Fleet.set(edit self, name: Name, setting: Str, value: Str) -> Edit? {
   made
 }
 
-// Returns false unless the device is an active clone.
+// Returns false unless the device is an active clone that expects no slice.
 pub fn Fleet.retire(edit self, name: Name) -> Bool {
   require @devices.has(name)
 

@@ -74,7 +74,14 @@ fn Trial.deliver_to_address(edit self, id: MessageId) {
 }
 
 fn Trial.deliver(edit self, id: MessageId, name: Name) {
+  first_point = @fleet.devices[name].slice.first_point()
   delivery = @fleet.deliver(id, name)
+
+  // An heir gives its first point as its address, so no slice that it accepts may come before that.
+  if first_point is not none and delivery.outcome is not :returned(_) {
+    expect @fleet.devices[name].slice.first_point() == first_point
+  }
+
   @seen_by_device[name].add_all(@seen_by_message[id])
   match delivery.outcome {
     :nothing => {}
@@ -114,7 +121,8 @@ fn Trial.check_slices(self) {
 }
 
 fn run_trial(seed: Int, steps: Int) -> Trial {
-  var trial = Trial { fleet: Fleet.new(3), rng: random.new(seed) }
+  fleet = Fleet.new(Timing { patience: 3, round_trip: 1 })
+  var trial = Trial { fleet, rng: random.new(seed) }
   for _ in 0..steps {
     trial.step()
     trial.check_slices()

@@ -2,7 +2,7 @@
 // that it does to them goes through the fleet, so the fleet's claims hold for every run.
 import cli
 import random
-import ./device { Device, Handover, Name }
+import ./device { Device, Handover, Name, Timing }
 import ./fleet { Fleet, MessageId, first_name }
 import ./network { Faults, Network, Percent, Rounds }
 import ./replica { Edit }
@@ -66,7 +66,7 @@ pub fn Lab.new(plan: Plan) -> Lab {
   Lab {
     plan,
     round: 0,
-    fleet: Fleet.new(plan.patience),
+    fleet: Fleet.new(Timing { patience: plan.patience, round_trip: 2 * plan.delay }),
     network: Network.new(faults, random.stream(plan.seed, 0)),
     rng: random.stream(plan.seed, 1),
     emulators: Map.of_pairs([(first_name, Emulator { born: 0 })]),

@@ -16,17 +16,46 @@ fn Run.count(self, is_wanted: fn(Event) -> Bool) -> Int {
 
 const small = Plan { clones: 20, devices: 6, lifetime: 10, settings: 2, edit_every: 5 }
 
+fn check_that_all_comes_back(plan: Plan) {
+  done = run(Plan { ..plan, loss: 0, crash_every: 0 })
+  first = done.lab.fleet.devices[first_name]
+  expect first.slice == :whole and first.replica.clock.counters() == 1
+  expect done.count(event => event is :finished) == plan.clones
+  expect done.count(event => event is :accepted(_)) == 2 * plan.clones
+  expect done.lab.fleet.mail.is_empty()
+}
+
 test "if nothing is lost, the whole line comes back and the clock is one counter" (
   seed: Int,
   repeat: Percent,
 ) {
   set_time_limit(120s)
-  done = run(Plan { ..small, seed, repeat, loss: 0, crash_every: 0 })
-  first = done.lab.fleet.devices[first_name]
-  expect first.slice == :whole and first.replica.clock.counters() == 1
-  expect done.count(event => event is :finished) == 20
-  expect done.count(event => event is :accepted(_)) == 40
-  expect done.lab.fleet.mail.is_empty()
+  check_that_all_comes_back(Plan { ..small, seed, repeat })
+}
+
+type FewRounds = Int where 1 <= it <= 8
+
+test "if nothing is lost, every slice comes back however short the patience" (
+  seed: Int,
+  repeat: Percent,
+  patience: FewRounds,
+  delay: FewRounds,
+  lifetime: FewRounds,
+) {
+  set_time_limit(120s)
+  check_that_all_comes_back(Plan { ..small, seed, repeat, patience, delay, lifetime })
+}
+
+// In this run, clone 1 once offered to be clone 3's heir, and retired before the slice arrived.
+test "an heir that's about to retire doesn't strand a return" {
+  check_that_all_comes_back(Plan {
+    seed: 115,
+    clones: 3,
+    lifetime: 10,
+    patience: 2,
+    edit_every: 1000,
+    repeat: 0,
+  })
 }
 
 test "if every message is lost, no clone starts, and no slice is taken back" {

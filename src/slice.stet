@@ -106,6 +106,7 @@ pub fn Slice.union(self, other: Slice) -> Slice {
 pub fn Slice.split(self) -> (Slice, Slice) {
   claim is_union(self, result.0, result.1)
   claim are_apart(result.0, result.1)
+  claim if is_tidy(self) { result.0.first_point() == @first_point() }
 
   // A slice can always be split again, however small it is.
   claim if is_tidy(self) and self is not :empty {

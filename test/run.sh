@@ -20,6 +20,12 @@ diff out again
 expect_text out 'Handovers: 1,000 begun, 0 lost'
 expect_text out 'Device 0 ends with 100% of the line, and a clock of 1 counter.'
 
+# If nothing is lost, a short patience strands nothing. Seed 9 once did.
+for seed in $(seq 1 20); do
+  "$PROGRAM" --loss 0 --crash-every 0 --clones 200 --patience 5 --seed "$seed" > out
+  expect_text out 'Stranded slices: none'
+done
+
 "$PROGRAM" --help > out
 expect_text out usage
 
