@@ -2,7 +2,7 @@
 // can lose, delay, repeat or misdeliver any message, and leave any device silent for any time.
 import ./clock { is_at_most }
 import ./device { Device, Handover, Message, Name, Outcome, Timing }
-import ./history { History, are_sound, is_exact }
+import ./history { History, are_in_order, are_sound, is_exact }
 import ./ledger { Ledger }
 import ./replica { Edit }
 import ./slice { are_apart }
@@ -39,7 +39,7 @@ pub type Fleet {
   // One edit's clock is covered by another's exactly when the second had seen the first.
   claim every number, first in @history.edits {
     every second in @history.edits {
-      is_at_most(first.clock, second.clock) == second.seen.has(number)
+      is_at_most(first.made.clock, second.made.clock) == second.seen.has(number)
     }
   }
   // The ledger is sound, and it's about these devices and messages.
@@ -47,7 +47,7 @@ pub type Fleet {
   claim every name, device in @devices { device.name == name and @ledger.lists_device(device) }
   claim every _, message in @mail { @ledger.lists_message(message) }
   // So is the history.
-  claim are_sound(@history.edits, @ledger.peak)
+  claim are_sound(@history.edits, @ledger.peak) and are_in_order(@history.edits)
   claim @history.seen_by_device.size == @next_name
     and @history.seen_by_message.size == @next_message
   claim every name, device in @devices {
@@ -58,6 +58,21 @@ pub type Fleet {
     0 <= id < @history.seen_by_message.size
       and is_exact(message.replica.clock, @history.seen_by_message[id], @history.edits)
   }
+
+// What `compare` says of any two edits is what really happened, and only an edit is the same as
+// itself.
+pub proof fn comparisons_are_true(fleet: Fleet, a: Int, b: Int) {
+  spec edits = fleet.history.edits
+
+  require 0 <= a < edits.size and 0 <= b < edits.size
+
+  claim match edits[a].made.clock.compare(edits[b].made.clock) {
+    :same => a == b
+    :before => edits[b].seen.has(a) and not edits[a].seen.has(b)
+    :after => edits[a].seen.has(b) and not edits[b].seen.has(a)
+    :concurrent => a != b and not edits[a].seen.has(b) and not edits[b].seen.has(a)
+  }
+}
 
 spec fn keeps_slices(was: Map<Name, Device>, now: Map<Name, Device>, apart_from: Name?) -> Bool {
   every name, device in was {
@@ -103,7 +118,9 @@ pub fn Fleet.set(edit self, name: Name, setting: Str, value: Str) -> Edit? {
   require @devices.has(name)
   claim if result is some(made) {
     @history.edits.size == (old @history).edits.size + 1
-      and @history.edits[@history.edits.size - 1].clock == made.clock
+      and @history.edits[@history.edits.size - 1].made == made
+      and made.setting == setting
+      and made.value == value
   }
 
   spec was = @devices[name]

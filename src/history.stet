@@ -2,12 +2,11 @@
 // that they're made, and the `seen` lists follow the messages without looking at any clock.
 import ./clock { TreeClock, count_at, is_ahead, is_at_most, is_maximum, is_raised_within }
 import ./ledger { maximum }
-import ./point { Point }
 import ./replica { Edit }
 import ./slice { Slice }
 
-// At `mark`, the edit raised the count higher than it had ever been. It has seen itself.
-pub spec data PastEdit { clock: TreeClock, mark: Point, seen: List<Int> }
+// At its mark, the edit raised the count higher than it had ever been. It has seen itself.
+pub spec data PastEdit { made: Edit, seen: List<Int> }
 
 pub spec data History {
   edits: List<PastEdit>,
@@ -46,7 +45,7 @@ pub spec fn History.with_edit(self, name: Int, made: Edit) -> History {
   seen = @seen_by_device[name] + [@edits.size]
   History {
     ..self,
-    edits: @edits + [PastEdit { clock: made.clock, mark: made.mark, seen }],
+    edits: @edits + [PastEdit { made, seen }],
     seen_by_device: @seen_by_device.with_item_at(name, seen),
   }
 }
@@ -56,9 +55,9 @@ pub spec fn is_exact(clock: TreeClock, seen: [Int], edits: [PastEdit]) -> Bool {
   opaque
   (every number in seen { number < edits.size }) and every number, past in edits {
     if seen.has(number) {
-      is_at_most(past.clock, clock)
+      is_at_most(past.made.clock, clock)
     } else {
-      count_at(clock, past.mark) < count_at(past.clock, past.mark)
+      count_at(clock, past.made.mark) < count_at(past.made.clock, past.made.mark)
     }
   }
 }
@@ -66,9 +65,16 @@ pub spec fn is_exact(clock: TreeClock, seen: [Int], edits: [PastEdit]) -> Bool {
 // `peak` has the highest count that each point has reached.
 pub spec fn are_sound(edits: [PastEdit], peak: TreeClock) -> Bool {
   every past in edits {
-    is_exact(past.clock, past.seen, edits)
-      and is_at_most(past.clock, peak)
-      and count_at(past.clock, past.mark) > 0
+    is_exact(past.made.clock, past.seen, edits)
+      and is_at_most(past.made.clock, peak)
+      and count_at(past.made.clock, past.made.mark) > 0
+  }
+}
+
+// An edit has seen itself, and none that came after it.
+pub spec fn are_in_order(edits: [PastEdit]) -> Bool {
+  every number, past in edits {
+    past.seen.has(number) and every earlier in past.seen { earlier <= number }
   }
 }
 
@@ -109,12 +115,13 @@ pub proof fn editing_is_exact(
 ) {
   require 0 <= name < history.seen_by_device.size and is_at_most(:flat(0), peak)
   require are_sound(history.edits, peak)
+    and are_in_order(history.edits)
     and is_exact(was, history.seen_by_device[name], history.edits)
   require not is_ahead(peak, was, slice) and is_raised_within(made.clock, was, slice)
   require count_at(made.clock, made.mark) > count_at(was, made.mark)
 
   spec next = history.with_edit(name, made)
   claim is_exact(made.clock, next.seen_by_device[name], next.edits)
-  claim are_sound(next.edits, maximum(peak, made.clock))
+  claim are_sound(next.edits, maximum(peak, made.clock)) and are_in_order(next.edits)
   claim count_at(peak, made.mark) < count_at(made.clock, made.mark)
 }
