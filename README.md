@@ -44,6 +44,8 @@ They assume that a device which restarts has its latest state, and that no messa
 - No two devices ever own overlapping slices.
 - One edit's clock is before another's exactly when the second edit had seen the first, on the same
   device or through a chain of messages.
+- A device always holds exactly the edits that it has seen, each once, apart from those that another
+  edit to the same setting had seen, if it has seen that one too. So rivals are all kept.
 - Time never changes a device's slice, and nobody else gets any of it while the device is silent, or
   after it's destroyed.
 - Every point of the line is with a device, with a destroyed device, or in a handover that hasn't
@@ -53,13 +55,9 @@ They assume that a device which restarts has its latest state, and that no messa
 These are proved of single operations:
 
 - A slice can always be split in two, and simplifying a clock never makes it larger.
-- Merging two copies of the settings drops an edit only for one to the same setting with a later
-  clock, and keeps no edit that's been replaced in that way.
 
 ## What's only tested
 
-- Each device holds exactly the edits that it has seen and that nothing it has seen replaces. This
-  is compared with a model that has no clocks, on a hostile network.
 - If no message is lost and no device crashes, every slice comes back, whatever the patience, and
   the clock shrinks to one counter. Nothing is proved about clock sizes over a run, or about a
   retiring device finding an heir.

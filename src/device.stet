@@ -6,7 +6,7 @@
 // the receipt: a clock that has it shows that the handover is spent, and so does every later clock.
 import ./clock { TreeClock, is_ahead, is_at_most, is_maximum, is_raised_within }
 import ./point { Point }
-import ./replica { Edit, Replica }
+import ./replica { Edit, Replica, is_merge }
 import ./slice { Slice, are_apart, has_point, is_tidy, is_union }
 
 // The lab gives each device a name that it has never used before.
@@ -226,6 +226,7 @@ pub fn Device.receive(edit self, message: Message) -> Reaction {
     reply.replica == @replica and reply.body is not :handover(_)
   }
 
+  claim is_merge(@replica.edits, old @replica.edits, message.replica.edits)
   claim @name == old @name
   claim if message.body is :handover(handover)
       and (old self).is_at(handover.to)

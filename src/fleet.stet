@@ -2,7 +2,7 @@
 // can lose, delay, repeat or misdeliver any message, and leave any device silent for any time.
 import ./clock { is_at_most }
 import ./device { Device, Handover, Message, Name, Outcome, Timing }
-import ./history { History, are_in_order, are_sound, is_exact }
+import ./history { History, accounts_for, are_in_order, are_sound, is_exact, supersedes }
 import ./ledger { Ledger }
 import ./replica { Edit }
 import ./slice { are_apart }
@@ -58,6 +58,12 @@ pub type Fleet {
     0 <= id < @history.seen_by_message.size
       and is_exact(message.replica.clock, @history.seen_by_message[id], @history.edits)
   }
+  claim every name, device in @devices {
+    accounts_for(device.replica.edits, @history.seen_by_device[name], @history.edits)
+  }
+  claim every id, message in @mail {
+    accounts_for(message.replica.edits, @history.seen_by_message[id], @history.edits)
+  }
 
 // What `compare` says of any two edits is what really happened, and only an edit is the same as
 // itself.
@@ -71,6 +77,27 @@ pub proof fn comparisons_are_true(fleet: Fleet, a: Int, b: Int) {
     :before => edits[b].seen.has(a) and not edits[a].seen.has(b)
     :after => edits[a].seen.has(b) and not edits[b].seen.has(a)
     :concurrent => a != b and not edits[a].seen.has(b) and not edits[b].seen.has(a)
+  }
+}
+
+// At any time, a device holds just the edits that it has seen, apart from those that had been seen
+// by another edit to the same setting that it has seen. This mentions no clock.
+pub proof fn devices_hold_the_latest_edits(fleet: Fleet, name: Name) {
+  require fleet.devices.has(name)
+
+  spec edits = fleet.history.edits
+  spec seen = fleet.history.seen_by_device[name]
+  spec held = fleet.devices[name].replica.edits
+  claim every kept in held {
+    any past in edits { past.made == kept }
+  }
+
+  claim every number in 0..edits.size {
+    held.has(edits[number].made)
+      == (seen.has(number)
+        and not any later in 0..edits.size { seen.has(later) and supersedes(edits, later, number) })
+  } by {
+    history.latest_are_held(fleet.devices[name].replica, seen, edits, fleet.ledger.peak, number)
   }
 }
 
@@ -126,6 +153,13 @@ pub fn Fleet.set(edit self, name: Name, setting: Str, value: Str) -> Edit? {
   spec was = @devices[name]
   made = try @devices[name].set(setting, value)
   proof history.editing_is_exact(@history, @ledger.peak, name, was.slice, was.replica.clock, made)
+  proof history.editing_accounts_for_all(
+    @history,
+    name,
+    was.replica,
+    made,
+    @devices[name].replica.edits,
+  )
   @history = proof_only(@history.with_edit(name, made))
   proof ledger.new_clock_is_sound(@ledger, name, made.clock)
   @ledger = proof_only(@ledger.with_member(name, @devices[name].slice, made.clock))
@@ -183,6 +217,14 @@ pub fn Fleet.deliver(edit self, id: MessageId, name: Name) -> Delivery {
     @history.seen_by_message[id],
     merged,
   )
+  proof history.merging_accounts_for_all(
+    @history.edits,
+    was.replica,
+    @history.seen_by_device[name],
+    message.replica,
+    @history.seen_by_message[id],
+    device.replica.edits,
+  )
   @history = proof_only(@history.with_delivery(id, name))
   proof history.raising_is_exact(
     @history.edits,
@@ -207,8 +249,7 @@ pub fn Fleet.forget(edit self, id: MessageId) { _ = @mail.swap_remove(id) }
 
 fn Fleet.post(edit self, take message: Message) -> MessageId {
   proved require @ledger.lists_message(message)
-  proved require @devices.get(message.sender) is some(sender)
-    and sender.replica.clock == message.replica.clock
+  proved require @devices.get(message.sender) is some(sender) and sender.replica == message.replica
 
   id = @next_message
   @history = proof_only(@history.with_message(message.sender))

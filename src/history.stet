@@ -1,8 +1,9 @@
-// Why clocks agree with the true history. This is only for proofs. Edits are numbered in the order
-// that they're made, and the `seen` lists follow the messages without looking at any clock.
+// Why clocks, and the edits that devices hold, agree with the true history. This is only for
+// proofs. Edits are numbered in the order that they're made, and the `seen` lists follow the
+// messages without looking at any clock.
 import ./clock { TreeClock, count_at, is_ahead, is_at_most, is_maximum, is_raised_within }
 import ./ledger { maximum }
-import ./replica { Edit }
+import ./replica { Edit, Replica, is_merge, is_replacement }
 import ./slice { Slice }
 
 // At its mark, the edit raised the count higher than it had ever been. It has seen itself.
@@ -48,6 +49,15 @@ pub spec fn History.with_edit(self, name: Int, made: Edit) -> History {
     edits: @edits + [PastEdit { made, seen }],
     seen_by_device: @seen_by_device.with_item_at(name, seen),
   }
+}
+
+// Whether one edit replaces another, by what really happened and not by their clocks.
+pub spec fn supersedes(edits: [PastEdit], later: Int, earlier: Int) -> Bool {
+  require 0 <= later < edits.size and 0 <= earlier < edits.size
+
+  later != earlier
+    and edits[later].made.setting == edits[earlier].made.setting
+    and edits[later].seen.has(earlier)
 }
 
 // The clock covers each edit that has been seen, and falls short of the mark of each other one.
@@ -124,4 +134,128 @@ pub proof fn editing_is_exact(
   claim is_exact(made.clock, next.seen_by_device[name], next.edits)
   claim are_sound(next.edits, maximum(peak, made.clock)) and are_in_order(next.edits)
   claim count_at(peak, made.mark) < count_at(made.clock, made.mark)
+}
+
+pub spec fn has_seen(seen: [Int], edits: [PastEdit], made: Edit) -> Bool {
+  any number, past in edits { seen.has(number) and past.made == made }
+}
+
+// Each edit that's held has been seen, and each that's been seen is held or replaced by one that
+// is.
+pub spec fn accounts_for(held: [Edit], seen: [Int], edits: [PastEdit]) -> Bool {
+  opaque
+  (every number in seen { number < edits.size })
+    and (every kept in held { has_seen(seen, edits, kept) })
+    and every number, past in edits {
+      if seen.has(number) { holds_or_replaces(held, past.made) }
+    }
+}
+
+spec fn holds_or_replaces(held: [Edit], made: Edit) -> Bool {
+  held.has(made) or any kept in held { is_replacement(kept, made) }
+}
+
+pub proof fn merging_accounts_for_all(
+  edits: [PastEdit],
+  a: Replica,
+  a_seen: [Int],
+  b: Replica,
+  b_seen: [Int],
+  merged: [Edit],
+) {
+  require accounts_for(a.edits, a_seen, edits) and accounts_for(b.edits, b_seen, edits)
+  require is_merge(merged, a.edits, b.edits)
+  claim accounts_for(merged, a_seen + b_seen, edits)
+}
+
+// A new edit replaces all that its device held for that setting, since it has seen them.
+pub proof fn editing_accounts_for_all(
+  history: History,
+  name: Int,
+  was: Replica,
+  made: Edit,
+  now: [Edit],
+) {
+  require 0 <= name < history.seen_by_device.size
+  require accounts_for(was.edits, history.seen_by_device[name], history.edits)
+  require is_exact(was.clock, history.seen_by_device[name], history.edits)
+  require is_at_most(was.clock, made.clock) and not is_at_most(made.clock, was.clock)
+  require now == was.edits.filter(kept => kept.setting != made.setting) + [made]
+
+  spec next = history.with_edit(name, made)
+  claim accounts_for(now, next.seen_by_device[name], next.edits)
+}
+
+// A new edit makes no difference to those who haven't seen it.
+pub proof fn unseen_edit_is_harmless(held: [Edit], seen: [Int], edits: [PastEdit], new: PastEdit) {
+  about accounts_for(held, seen, edits + [new])
+
+  require accounts_for(held, seen, edits)
+
+  claim accounts_for(held, seen, edits + [new])
+}
+
+proof fn replacements_are_true(edits: [PastEdit], peak: TreeClock, later: Int, earlier: Int) {
+  require are_sound(edits, peak) and are_in_order(edits)
+  require 0 <= later < edits.size and 0 <= earlier < edits.size
+  claim is_replacement(edits[later].made, edits[earlier].made) == supersedes(edits, later, earlier)
+
+  prove is_at_most(edits[earlier].made.clock, edits[later].made.clock)
+    == edits[later].seen.has(earlier)
+  prove is_at_most(edits[later].made.clock, edits[earlier].made.clock)
+    == edits[earlier].seen.has(later)
+}
+
+// No two edits have the same clock.
+proof fn edits_differ(edits: [PastEdit], peak: TreeClock, a: Int, b: Int) {
+  require are_sound(edits, peak) and are_in_order(edits)
+  require 0 <= a < edits.size and 0 <= b < edits.size
+  claim a == b or edits[a].made != edits[b].made
+
+  prove is_at_most(edits[a].made.clock, edits[b].made.clock) == edits[b].seen.has(a)
+  prove is_at_most(edits[b].made.clock, edits[a].made.clock) == edits[a].seen.has(b)
+}
+
+proof fn replacing_is_transitive(last: Edit, middle: Edit, first: Edit) {
+  claim if is_replacement(last, middle) and is_replacement(middle, first) {
+    is_replacement(last, first)
+  }
+}
+
+pub proof fn latest_are_held(
+  replica: Replica,
+  seen: [Int],
+  edits: [PastEdit],
+  peak: TreeClock,
+  number: Int,
+) {
+  require are_sound(edits, peak)
+    and are_in_order(edits)
+    and accounts_for(replica.edits, seen, edits)
+  require 0 <= number < edits.size
+  claim replica.edits.has(edits[number].made)
+    == (seen.has(number)
+      and not any later in 0..edits.size { seen.has(later) and supersedes(edits, later, number) })
+
+  made = edits[number].made
+  prove every later in 0..edits.size {
+    is_replacement(edits[later].made, made) == supersedes(edits, later, number)
+  } by {
+    replacements_are_true(edits, peak, later, number)
+  }
+
+  prove every other in 0..edits.size { other == number or edits[other].made != made } by {
+    edits_differ(edits, peak, other, number)
+  }
+
+  prove every later in 0..edits.size {
+    if seen.has(later) and is_replacement(edits[later].made, made) { not replica.edits.has(made) }
+  } by {
+    prove holds_or_replaces(replica.edits, edits[later].made)
+    prove every kept in replica.edits {
+      if is_replacement(kept, edits[later].made) { is_replacement(kept, made) }
+    } by {
+      replacing_is_transitive(kept, edits[later].made, made)
+    }
+  }
 }

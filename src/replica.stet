@@ -11,6 +11,8 @@ pub type Replica { pub readonly clock: TreeClock, pub readonly edits: List<Edit>
   claim every a in @edits {
     every b in @edits { not is_replacement(a, b) }
   }
+  // No edit is held twice, which would show it as its own rival.
+  claim @edits.all_distinct(made => made)
 
 pub fn Replica.new() -> Replica { Replica { clock: :flat(0), edits: [] } }
 
@@ -73,20 +75,22 @@ pub fn Replica.record_receipt(edit self, received: Slice, owned: Slice) {
   @clock = advanced.simplify(owned)
 }
 
+// An edit is only dropped for one that replaces it, and none is made up.
+pub spec fn is_merge(merged: [Edit], a: [Edit], b: [Edit]) -> Bool {
+  opaque
+  (every mine in a {
+    merged.has(mine) or any theirs in b { is_replacement(theirs, mine) }
+  })
+    and (every theirs in b {
+      merged.has(theirs) or any mine in a { is_replacement(mine, theirs) }
+    })
+    and every kept in merged { a.has(kept) or b.has(kept) }
+}
+
 // Takes in all that another replica has seen.
 pub fn Replica.merge(edit self, other: Replica) {
   claim is_maximum(@clock, old @clock, other.clock)
-
-  // An edit is only dropped for one that replaces it, and none is made up.
-  claim every mine in old @edits {
-    @edits.has(mine) or any theirs in other.edits { is_replacement(theirs, mine) }
-  }
-
-  claim every theirs in other.edits {
-    @edits.has(theirs) or any mine in old @edits { is_replacement(mine, theirs) }
-  }
-
-  claim every kept in @edits { (old @edits).has(kept) or other.edits.has(kept) }
+  claim is_merge(@edits, old @edits, other.edits)
 
   unseen = other.edits.filter(theirs => not @edits.has(theirs))
   added = unseen.filter(theirs => not @edits.any(mine => mine.replaces(theirs)))
