@@ -48,6 +48,7 @@ They assume that a device which restarts has its latest state, and that no messa
   edit to the same setting had seen, if it has seen that one too. So rivals are all kept.
 - Time never changes a device's slice, and nobody else gets any of it while the device is silent, or
   after it's destroyed.
+- Once every slice is back with one device, its clock is one counter.
 - Every point of the line is with a device, with a destroyed device, or in a handover that hasn't
   been accepted. Such a handover is accepted if it reaches its address, unless that device has
   retired.
@@ -58,9 +59,9 @@ These are proved of single operations:
 
 ## What's only tested
 
-- If no message is lost and no device crashes, every slice comes back, whatever the patience, and
-  the clock shrinks to one counter. Nothing is proved about clock sizes over a run, or about a
-  retiring device finding an heir.
+- If no message is lost and no device crashes, every slice comes back, whatever the patience.
+  Nothing is proved about clock sizes while slices are out, or about a retiring device finding an
+  heir.
 - The simulation and its report, including that the stranded slices are just what device 0 lacks.
 
 Overflow of a count and the depth of a tree are checked at run time.

@@ -101,7 +101,9 @@ pub fn TreeClock.compare(self, other: TreeClock) -> Order {
 // Returns the clock that has seen just what these two have.
 pub fn TreeClock.merge(self, other: TreeClock) -> TreeClock {
   claim is_maximum(result, self, other)
+  claim if self is :flat(_) and is_at_most(other, self) { result == self }
 
+  proof halves_of(other)
   if self is :flat(a) and other is :flat(b) { return :flat(max(a, b)) }
   from_halves(@left().merge(other.left()), @right().merge(other.right()))
 }
@@ -173,7 +175,7 @@ fn TreeClock.lowest(self) -> Int {
 pub fn TreeClock.simplify(self, owned: Slice) -> TreeClock {
   claim is_raised_within(result, self, owned)
   claim leaf_count(result) <= leaf_count(self)
-  claim if owned is :whole { leaf_count(result) == 1 }
+  claim if owned is :whole { result is :flat(_) }
 
   :halves(left, right) = self else return self
   match owned {
@@ -200,6 +202,8 @@ fn TreeClock.grow(self, owned: Slice) -> Growth? {
   claim if result is some(growth) {
     is_raised_within(growth.clock, self, owned) and is_ahead(growth.clock, self, owned)
   }
+
+  claim if owned is :whole { result is some(growth) and growth.clock is :flat(_) }
 
   claim if result is none {
     every point: Point { not has_point(owned, point) }
@@ -235,6 +239,8 @@ pub fn TreeClock.advance(self, owned: Slice) -> TreeClock? {
   claim if result is some(next) {
     is_raised_within(next, self, owned) and is_ahead(next, self, owned)
   }
+
+  claim if owned is :whole { result is some(:flat(_)) }
 
   claim if result is none {
     every point: Point { not has_point(owned, point) }

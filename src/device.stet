@@ -228,6 +228,7 @@ pub fn Device.receive(edit self, message: Message) -> Reaction {
 
   claim is_merge(@replica.edits, old @replica.edits, message.replica.edits)
   claim @name == old @name
+  claim if result.outcome is :accepted(_) and @slice is :whole { @replica.clock is :flat(_) }
   claim if message.body is :handover(handover)
       and (old self).is_at(handover.to)
       and old @phase is not :retired {

@@ -4,8 +4,9 @@ import ./clock { is_at_most }
 import ./device { Device, Handover, Message, Name, Outcome, Timing }
 import ./history { History, accounts_for, are_in_order, are_sound, is_exact, supersedes }
 import ./ledger { Ledger }
+import ./point { Point }
 import ./replica { Edit }
-import ./slice { are_apart }
+import ./slice { are_apart, has_point }
 
 pub type MessageId = Int
 
@@ -42,6 +43,10 @@ pub type Fleet {
       is_at_most(first.made.clock, second.made.clock) == second.seen.has(number)
     }
   }
+  // Whoever has the whole line has a clock of one counter.
+  claim every _, device in @devices {
+    if device.slice is :whole { device.replica.clock is :flat(_) }
+  }
   // The ledger is sound, and it's about these devices and messages.
   claim @ledger.is_sound() and @ledger.members.size == @next_name
   claim every name, device in @devices { device.name == name and @ledger.lists_device(device) }
@@ -64,6 +69,15 @@ pub type Fleet {
   claim every id, message in @mail {
     accounts_for(message.replica.edits, @history.seen_by_message[id], @history.edits)
   }
+
+// Once every slice is back with one device, its clock is one counter.
+pub proof fn nothing_is_left_behind(fleet: Fleet, name: Name) {
+  require fleet.devices.has(name)
+  require every point: Point { has_point(fleet.devices[name].slice, point) }
+  claim fleet.devices[name].replica.clock is :flat(_)
+
+  slice.tidy_is_whole(fleet.devices[name].slice)
+}
 
 // What `compare` says of any two edits is what really happened, and only an edit is the same as
 // itself.

@@ -39,6 +39,22 @@ pub proof fn tidy_is_empty(slice: Slice) {
   spec first = slice.first_point()
 }
 
+// A tidy slice lacks a point unless it's written `:whole`.
+pub proof fn tidy_is_whole(slice: Slice) {
+  claim if is_tidy(slice) and slice is not :whole {
+    any point: Point { not has_point(slice, point) }
+  }
+
+  if slice is :halves(left, right) {
+    tidy_is_whole(left)
+    tidy_is_whole(right)
+    prove every point: Point { has_point(left, point) == has_point(slice, :left(point)) }
+    prove every point: Point { has_point(right, point) == has_point(slice, :right(point)) }
+  } else {
+    prove slice is :whole or not has_point(slice, :start)
+  }
+}
+
 // Puts two halves side by side, and merges them if they're both empty or both whole.
 fn from_halves(take left: Slice, take right: Slice) -> Slice {
   claim every point: Point {
