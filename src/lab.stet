@@ -85,15 +85,7 @@ pub fn Lab.is_done(self) -> Bool {
 
 // Runs the next round, and returns what happened in it.
 pub fn Lab.step(edit self) -> List<Entry> {
-  @round += 1
-  @restart_devices()
-  var running =
-    @emulators.filter_map((name, emulator) => if emulator.down_until is none { name } else { none })
-  for arrival in @network.take_arrivals(@round) {
-    if @receiver(arrival.id, running) is some(name) { @deliver(arrival.id, name) }
-    if not arrival.comes_again { @fleet.forget(arrival.id) }
-  }
-
+  var running = @begin_round()
   @rng.shuffle(edit running)  // Otherwise the first few devices would make most of the clones.
   for name in running {
     @look_for_conflicts(name)
@@ -102,6 +94,20 @@ pub fn Lab.step(edit self) -> List<Entry> {
   }
 
   replace(edit @log, [])
+}
+
+// Delivers the round's messages, and returns the devices that get a turn in it.
+fn Lab.begin_round(edit self) -> List<Name> {
+  @round += 1
+  @restart_devices()
+  running =
+    @emulators.filter_map((name, emulator) => if emulator.down_until is none { name } else { none })
+  for arrival in @network.take_arrivals(@round) {
+    if @receiver(arrival.id, running) is some(name) { @deliver(arrival.id, name) }
+    if not arrival.comes_again { @fleet.forget(arrival.id) }
+  }
+
+  running
 }
 
 fn Lab.restart_devices(edit self) {
@@ -141,9 +147,32 @@ fn Lab.send(edit self, id: MessageId) {
   if has_nobody_to_hear or not @network.send(id, @round) { @fleet.forget(id) }
 }
 
+spec fn has_rival(held: [Edit], value: Str) -> Bool {
+  any made in held {
+    made.value == value and held.count(other => other.setting == made.setting) >= 2
+  }
+}
+
 // Records a conflict if it has an edit that wasn't in any before.
 fn Lab.look_for_conflicts(edit self, name: Name) {
-  for setting, values in @fleet.devices[name].replica.values() {
+  require @fleet.devices.has(name)
+
+  // It notes each edit that the device holds beside a rival, and no other.
+  claim every value: Text {
+    @values_in_conflict.has(value)
+      == ((old @values_in_conflict).has(value)
+        or has_rival(old @fleet.devices[name].replica.edits, value))
+  }
+
+  held = @fleet.devices[name].replica.values()
+  for setting, values in held {
+    invariant every value: Text {
+      @values_in_conflict.has(value)
+        == ((old @values_in_conflict).has(value) or any done, rivals in held {
+          not _rest.has(done) and rivals.size >= 2 and rivals.has(value)
+        })
+    }
+
     if values.size > 1 and values.any(value => not @values_in_conflict.has(value)) {
       @values_in_conflict.extend(values)
       @record(name, :found_conflict(setting, values))

@@ -82,3 +82,62 @@ test "a seed repeats a run" {
   expect run(small).entries == run(small).entries
   expect run(small).entries != run(Plan { ..small, seed: 2 }).entries
 }
+
+// Returns the values of the edits that some device will hold beside a rival, at its next turn.
+fn Lab.next_rivals(self) -> List<Text> {
+  var ahead = copy self, rivals = List<Text>()
+  for name in ahead.begin_round() {
+    held = ahead.fleet.devices[name].replica.edits
+    for made in held {
+      if held.any(other => other != made and other.setting == made.setting) {
+        rivals.push(made.value)
+      }
+    }
+  }
+
+  rivals
+}
+
+test "each conflict is reported in the round that it's first held, and is a real one" (seed: Int) {
+  set_time_limit(120s)
+  var lab = Lab.new(Plan { ..small, seed, clones: 10, crash_every: 30, patience: 5 })
+  var edits = Map<Text, Edit>(), expected = Set<Text>(), reported = Set<Text>()
+  while not lab.is_done() {
+    expected.extend(lab.next_rivals())
+    for entry in lab.step() {
+      if entry.event is :edited(made) {
+        expect not edits.has(made.value)
+        edits[made.value] = made
+      }
+
+      if entry.event is :found_conflict(setting, values) {
+        expect values.size >= 2 and values.is_sorted()
+        expect values.any(value => not reported.has(value))
+        reported.extend(values)
+        for at, value in values {
+          expect edits[value].setting == setting
+          for rival in values[..at] {
+            expect edits[value].clock.compare(edits[rival].clock) == :concurrent
+          }
+        }
+      }
+    }
+
+    expect reported == expected
+  }
+}
+
+test "two rivals are a conflict, which is reported once" {
+  var lab = Lab.new(small)
+  lab.clone(first_name)
+  _ = lab.fleet.deliver(lab.fleet.tick(first_name)[0], 1)
+  _ = lab.fleet.set(first_name, "locale", "fr")
+  _ = lab.fleet.set(1, "locale", "de")
+  _ = lab.fleet.set(1, "theme", "dark")
+  _ = lab.fleet.deliver(lab.fleet.tick(1)[0], first_name)
+
+  lab.log.clear()
+  for name in [1, first_name, first_name] { lab.look_for_conflicts(name) }
+  expect lab.log.map(entry => (entry.device, entry.event))
+    == [(first_name, :found_conflict("locale", ["de", "fr"]))]
+}

@@ -99,10 +99,27 @@ pub fn Replica.merge(edit self, other: Replica) {
   @clock = @clock.merge(other.clock)
 }
 
+// Each edit's value is listed under its setting, and nothing else is.
+pub spec fn lists_values(values: Map<Text, List<Text>>, edits: [Edit]) -> Bool {
+  (every made in edits {
+    values.get(made.setting) is some(listed) and listed.has(made.value)
+  })
+    and every setting, listed in values {
+      listed.size == edits.count(made => made.setting == setting) and every value in listed {
+        any made in edits { made.setting == setting and made.value == value }
+      }
+    }
+}
+
 // Returns the values of each setting, with both in order.
 pub fn Replica.values(self) -> Map<Text, List<Text>> {
+  claim lists_values(result, @edits)
+
   var values = Map<Text, List<Text>>()
-  for made in @edits.sorted_by(made => (made.setting[..], made.value[..])) {
+  in_order = @edits.sorted_by(made => (made.setting[..], made.value[..]))
+  for at, made in in_order {
+    invariant lists_values(values, in_order[..at])
+
     values.get_or_insert(made.setting, []).push(made.value)
   }
 
