@@ -1,5 +1,6 @@
 // Adds up what happens in a run. It only watches, and no device learns anything from it.
-import ./device { Handover, Name }
+import ./clock { leaf_count }
+import ./device { Device, Handover, Name }
 import ./lab { Entry, Lab }
 import ./slice { Slice }
 
@@ -80,7 +81,22 @@ fn Tally.is_period_over(self, clones: Int) -> Bool {
     and i128(@periods[@periods.size - 1].clones_so_far) * count >= i128(clones) * @periods.size
 }
 
+// A device that has no slice isn't sampled.
+spec fn sampled_size(device: Device) -> Int {
+  if device.slice is :empty { 0 } else { leaf_count(device.replica.clock) }
+}
+
 fn Period.add_round(edit self, lab: Lab) {
+  spec devices = lab.fleet.devices.values()
+  claim @samples == old @samples + devices.count(device => device.slice is not :empty)
+  claim @total_counters == old @total_counters + devices.sum(device => sampled_size(device))
+  claim @most_counters >= old @most_counters and every device in devices {
+    device.slice is :empty or sampled_size(device) <= @most_counters
+  }
+
+  claim @most_counters == old @most_counters
+    or any device in devices { sampled_size(device) == @most_counters }
+
   @last_round = lab.round
   @clones_so_far = lab.clones_made()
   for _, device in lab.fleet.devices {

@@ -57,3 +57,41 @@ test "clocks don't grow with the number of past devices" {
   expect tally.periods.size == 11
   expect tally.periods.all(period => period.most_counters <= 3 * small.devices)
 }
+
+type FewClones = Int where 1 <= it <= 25
+
+// The sizes of the clocks after one round, and how many clones had been made by then.
+data Sample { sizes: List<Int>, clones: Int }
+
+test "each period has the clock sizes of its own rounds, and ends with its share of the clones" (
+  seed: Int,
+  clones: FewClones,
+) {
+  set_time_limit(120s)
+  var lab = Lab.new(Plan { ..small, seed, clones, crash_every: 30 }), tally = Tally {}
+  var rounds = List<Sample>()
+  while not lab.is_done() {
+    entries = lab.step()
+    tally.add_round(lab, entries)
+    owners = lab.fleet.devices.values().filter(device => device.phase is :active | :leaving(_))
+    sizes = owners.map(device => device.replica.clock.counters())
+    rounds.push(Sample { sizes, clones: lab.fleet.next_name - 1 })
+  }
+
+  shares = min(10, clones)
+  var start = 0
+  for at, period in tally.periods {
+    own = rounds[start..period.last_round]
+    sizes = own.flat_map(round => round.sizes)
+    expect period.samples == sizes.size and period.total_counters == sizes.sum()
+    expect period.most_counters == sizes.max()
+    expect period.clones_so_far == own[own.size - 1].clones
+    if at < shares {
+      expect own.find_where(round => round.clones * shares >= clones * (at + 1)) == own.size - 1
+    }
+
+    start = period.last_round
+  }
+
+  expect start == rounds.size and tally.periods.size <= shares + 1
+}
