@@ -67,3 +67,40 @@ test "a trace tells what each device did" with scenarios {
       """)
   })
 }
+
+// The trace of this run has each conflict, edit and stranded slice that the report gives.
+test "a whole report" with scenarios {
+  with_tool(() => {
+    options = "--clones 4 --lifetime 6 --settings 3 --edit-every 10 --patience 2 --delay 1"
+    expect run_command("{options} --crash-every 15 --fatal 70 --loss 40 --seed 4619").stdout == """
+      4 clones came and went in 26 rounds, with seed 4619.
+      Messages:  50 sent, 25 lost, 3 repeated
+      Handovers: 5 begun, 2 lost, 2 repeats ignored
+      Crashes:   3 in all, 3 for good
+
+      Clock sizes, in counters
+      to round  average  largest  one per device  stranded slices
+             1      1.0        1               2                1
+             4      1.7        2               3                1
+             5      3.0        3               4                1
+             6      2.7        4               5                1
+            26      4.8        5               5                4
+
+      Conflicts: 2 of 6 edits met a rival
+      setting    edits  in conflict  final value
+      setting-1      3            2  v2 or v3 (unsettled)
+      setting-2      2            0  v6
+      setting-3      1            0  none (every edit was lost)
+
+      Stranded slices: 4, with 75.00% of the line
+      round   share  cause                            intervals
+          1  50.00%  handover from 0 to clone 1 lost  0.1*
+          7  12.50%  return from 2 lost               0.010*
+          8   6.25%  device 4 died                    0.0111*
+         14   6.25%  device 3 died                    0.0110*
+
+      Device 0 ends with 25.00% of the line, and a clock of 5 counters.
+
+      """
+  })
+}
