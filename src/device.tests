@@ -170,3 +170,16 @@ test "a return finds its heir, though the point that was sought has gone to a ne
   expect first.running_child(3).slice.intervals() == ["0.10*"]
   expect first.receive(returning).outcome is :accepted(_)
 }
+
+test "a retiring device asks each candidate for its patience, and the last one for good" {
+  var first = Device.first(0, timing)
+  var parent = first.running_child(1)
+  var child = parent.running_child(2)
+  var grandchild = child.running_child(3)
+  expect grandchild.retire()
+  for heir in [Point.right(:right(:start)), :right(:start), :start, :start, :start] {
+    for _ in 0..patience { expect grandchild.next_message().body == :seek_heir(heir) }
+  }
+
+  expect grandchild.slice.intervals() == ["0.111*"]
+}

@@ -127,17 +127,72 @@ test "each conflict is reported in the round that it's first held, and is a real
   }
 }
 
+// Lets a round pass for the sender, and delivers its first message at once. Returns any reply.
+fn Lab.pass_message(edit self, sender: Name, receiver: Name) -> MessageId? {
+  id = @fleet.tick(sender)[0]
+  @fleet.deliver(id, receiver).reply
+}
+
+fn Lab.start_clone(edit self, parent: Name, clone: Name) {
+  @clone(parent)
+  receipt = @pass_message(parent, clone) else panic("a clone answers its handover")
+  _ = @fleet.deliver(receipt, parent)
+}
+
 test "two rivals are a conflict, which is reported once" {
   var lab = Lab.new(small)
-  lab.clone(first_name)
-  _ = lab.fleet.deliver(lab.fleet.tick(first_name)[0], 1)
+  lab.start_clone(first_name, 1)
   _ = lab.fleet.set(first_name, "locale", "fr")
   _ = lab.fleet.set(1, "locale", "de")
   _ = lab.fleet.set(1, "theme", "dark")
-  _ = lab.fleet.deliver(lab.fleet.tick(1)[0], first_name)
+  _ = lab.pass_message(1, first_name)
 
   lab.log.clear()
   for name in [1, first_name, first_name] { lab.look_for_conflicts(name) }
   expect lab.log.map(entry => (entry.device, entry.event))
     == [(first_name, :found_conflict("locale", ["de", "fr"]))]
+}
+
+test "an heir stays for twice the delay" {
+  var lab = Lab.new(Plan { ..small, delay: 4 })
+  lab.start_clone(first_name, 1)
+  lab.start_clone(1, 2)
+  expect lab.fleet.retire(2) and lab.pass_message(2, 1) is not none
+  for _ in 0..8 {
+    expect not lab.fleet.retire(1)
+    _ = lab.fleet.tick(1)
+  }
+
+  expect lab.fleet.retire(1)
+}
+
+test "a clone waits for its slice for the patience plus the delay" {
+  done = run(Plan { ..small, clones: 1, loss: 100, crash_every: 0, patience: 5, delay: 2 })
+  rounds = done.entries
+    .filter(entry => entry.event is :cloned(_, _) | :never_started)
+    .map(entry => entry.round)
+  expect rounds == [rounds[0], rounds[0] + 7]
+}
+
+test "a device is down for one round up to twice the patience, and none dies unless that's asked" {
+  var lab = Lab.new(Plan { ..small, patience: 2, fatal: 0 }), missed = Set<Int>()
+  lab.clone(first_name)
+  for _ in 0..1000 {
+    lab.crash(1)
+    back = lab.emulators[1].down_until else panic("a device that has crashed is down")
+    missed.add(back - lab.round - 1)
+  }
+
+  expect missed == Set.of([1, 2, 3, 4])
+}
+
+test "every setting gets edited, and the network has the plan's faults" {
+  done = run(Plan { ..small, clones: 5, settings: 5, edit_every: 1, loss: 0, repeat: 100 })
+  edited =
+    done.entries.filter_map(entry => if entry.event is :edited(made) { made.setting } else { none })
+  expect Set.of(edited).keys().sorted().join(" ")
+    == "setting-1 setting-2 setting-3 setting-4 setting-5"
+
+  traffic = done.lab.network.traffic
+  expect traffic.lost == 0 and traffic.repeated == traffic.sent
 }
