@@ -195,33 +195,7 @@ pub proof fn unseen_edit_is_harmless(held: [Edit], seen: [Int], edits: [PastEdit
   claim accounts_for(held, seen, edits + [new])
 }
 
-proof fn replacements_are_true(edits: [PastEdit], peak: TreeClock, later: Int, earlier: Int) {
-  require are_sound(edits, peak) and are_in_order(edits)
-  require 0 <= later < edits.size and 0 <= earlier < edits.size
-  claim is_replacement(edits[later].made, edits[earlier].made) == supersedes(edits, later, earlier)
-
-  prove is_at_most(edits[earlier].made.clock, edits[later].made.clock)
-    == edits[later].seen.has(earlier)
-  prove is_at_most(edits[later].made.clock, edits[earlier].made.clock)
-    == edits[earlier].seen.has(later)
-}
-
-// No two edits have the same clock.
-proof fn edits_differ(edits: [PastEdit], peak: TreeClock, a: Int, b: Int) {
-  require are_sound(edits, peak) and are_in_order(edits)
-  require 0 <= a < edits.size and 0 <= b < edits.size
-  claim a == b or edits[a].made != edits[b].made
-
-  prove is_at_most(edits[a].made.clock, edits[b].made.clock) == edits[b].seen.has(a)
-  prove is_at_most(edits[b].made.clock, edits[a].made.clock) == edits[a].seen.has(b)
-}
-
-proof fn replacing_is_transitive(last: Edit, middle: Edit, first: Edit) {
-  claim if is_replacement(last, middle) and is_replacement(middle, first) {
-    is_replacement(last, first)
-  }
-}
-
+// An edit is held exactly if it's been seen, and nothing that's been seen supersedes it.
 pub proof fn latest_are_held(
   replica: Replica,
   seen: [Int],
@@ -240,22 +214,10 @@ pub proof fn latest_are_held(
   made = edits[number].made
   prove every later in 0..edits.size {
     is_replacement(edits[later].made, made) == supersedes(edits, later, number)
-  } by {
-    replacements_are_true(edits, peak, later, number)
   }
 
-  prove every other in 0..edits.size { other == number or edits[other].made != made } by {
-    edits_differ(edits, peak, other, number)
-  }
-
+  // The later edit is held, or is replaced by one that is, and that replaces this one too.
   prove every later in 0..edits.size {
     if seen.has(later) and is_replacement(edits[later].made, made) { not replica.edits.has(made) }
-  } by {
-    prove holds_or_replaces(replica.edits, edits[later].made)
-    prove every kept in replica.edits {
-      if is_replacement(kept, edits[later].made) { is_replacement(kept, made) }
-    } by {
-      replacing_is_transitive(kept, edits[later].made, made)
-    }
   }
 }

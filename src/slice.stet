@@ -50,8 +50,6 @@ pub proof fn tidy_is_whole(slice: Slice) {
     tidy_is_whole(right)
     prove every point: Point { has_point(left, point) == has_point(slice, :left(point)) }
     prove every point: Point { has_point(right, point) == has_point(slice, :right(point)) }
-  } else {
-    prove slice is :whole or not has_point(slice, :start)
   }
 }
 
