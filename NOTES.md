@@ -4,6 +4,8 @@
 
 - **Who gets a slice back if the parent has gone?** The spec doesn't say. Here it goes to whoever
   now holds the first point of the parent's slice, and if nobody answers for that, to an ancestor.
+- **May a device know how long a message can take?** The spec doesn't say. Here an heir does, and
+  puts off retiring until the slice has had time to reach it. Only rule 7 depends on that.
 - **Can a stranded slice ever be recovered?** The spec only rules out a timeout as the reason.
   Nothing here recovers one, so each adds a little to every clock for good.
 - **What does a crash destroy?** Here a device either comes back with its latest state, or never
@@ -30,7 +32,8 @@
 - A retiring device keeps its slice until an heir answers. It asks each candidate for `--patience`
   rounds, and asks the last one, device 0, for as long as it takes.
 - An heir stays for twice `--delay` rounds after it answers, so that the slice can reach it. It
-  can't retire meanwhile, so clones last somewhat longer than `--lifetime`.
+  can't retire meanwhile, so clones last longer than `--lifetime`, and much longer if that's short
+  or `--delay` is long.
 - A handover that's no longer being resent is still accepted if a copy arrives.
 - A message is repeated at most once, up to 20 times `--delay` rounds later.
 - Each device gossips once a round, to one other at random. Edits that a device hadn't passed on

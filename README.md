@@ -33,8 +33,8 @@ first point, and stays long enough for the slice to arrive. The slice is address
 which only ever changes hands along with a clock, so a later holder recognizes the repeat too.
 
 In src/, `slice` and `clock` are the trees, `replica` is a device's settings, and `device` is the
-protocol. `fleet` holds all the devices and messages, and its claims are the main rules. `ledger`
-and `history` prove them. `network`, `lab`, `tally` and `report` are the simulation.
+protocol. `fleet` holds all the devices and messages, and states the main rules. `ledger` and
+`history` prove them. `network`, `lab`, `tally` and `report` are the simulation.
 
 ## What's proved
 
@@ -44,8 +44,8 @@ They assume that a device which restarts has its latest state, and that no messa
 - No two devices ever own overlapping slices.
 - One edit's clock is before another's exactly when the second edit had seen the first, on the same
   device or through a chain of messages.
-- A device always holds exactly the edits that it has seen, each once, apart from those that another
-  edit to the same setting had seen, if it has seen that one too. So rivals are all kept.
+- At all times, a device holds each edit that it has seen, once, unless it has also seen another to
+  the same setting that had seen the first. It holds no others. So rivals are all kept.
 - Time never changes a device's slice, and nobody else gets any of it while the device is silent, or
   after it's destroyed.
 - Once every slice is back with one device, its clock is one counter.
@@ -53,15 +53,27 @@ They assume that a device which restarts has its latest state, and that no messa
   been accepted. Such a handover is accepted if it reaches its address, unless that device has
   retired.
 
+The true history is kept in the proof, beside the fleet, and follows the messages without looking
+at a clock. Its rules are the short functions at the top of `history`.
+
 These are proved of single operations:
 
 - A slice can always be split in two, and simplifying a clock never makes it larger.
+- A device keeps its first point when it makes a clone.
+- Looking for conflicts on a device notes each edit that it holds beside a rival, and no other.
+- Adding a round to a period counts the clock of each device that has a slice, adds their sizes to
+  the total, and keeps the largest.
 
 ## What's only tested
 
 - If no message is lost and no device crashes, every slice comes back, whatever the patience.
   Nothing is proved about clock sizes while slices are out, or about a retiring device finding an
   heir.
-- The simulation and its report, including that the stranded slices are just what device 0 lacks.
+- That the lab looks for conflicts at every turn, and that each one reaches the trace and the report.
+- Where the periods begin and end, and the text of the report. Its conflicts, final values and
+  stranded slices are worked out again from the events of random runs. The printed averages, largest
+  sizes and message counts are checked in one whole report.
+- That the stranded slices are just what device 0 lacks.
+- The simulation's faults and timings.
 
 Overflow of a count and the depth of a tree are checked at run time.

@@ -18,7 +18,7 @@ pub data Plan {
   seed: Int = 1,                      // the same seed repeats a run
   clones: Count = 500,                // how many clones to make in all
   devices: FleetSize = 20,            // the most devices at once
-  lifetime: Rounds = 60,              // average rounds before a clone retires
+  lifetime: Rounds = 60,              // average rounds before a clone tries to retire
   settings: Count = 8,                // how many settings the devices share
   edit_every: Rounds = 20,            // average rounds between a device's edits
   crash_every: RoundsOrNever = 1000,  // average rounds between a device's crashes, or 0 for none
