@@ -69,7 +69,7 @@ These are proved of single operations:
 - If no message is lost and no device crashes, every slice comes back, whatever the patience.
   Nothing is proved about clock sizes while slices are out, or about a retiring device finding an
   heir.
-- That the lab looks for conflicts at every turn, and that each one reaches the trace and the report.
+- That the lab looks for conflicts at every turn, and that each reaches the trace and the report.
 - Where the periods begin and end, and the text of the report. Its conflicts, final values and
   stranded slices are worked out again from the events of random runs. The printed averages, largest
   sizes and message counts are checked in one whole report.
