@@ -22,7 +22,8 @@ The same options and `--seed` give the same run. The report has:
 - **Stranded slices,** whose device died or whose handover was lost. `0.01*` means the numbers that
   begin 0.01 in binary, from a quarter up to a half. Each one makes later clocks a little larger.
 
-The default run takes under a second, and 500 clones with 300 devices at a time take about 15.
+The default run takes under a second, and 500 clones with 300 devices at a time take about 4. Each
+message carries its sender's clock and all of its settings, and takes time in proportion to them.
 
 ## How a handover works
 

@@ -3,7 +3,7 @@
 //
 // This follows "Interval Tree Clocks" by Almeida, Baquero and Fonte (2008). The trees have the
 // same shape as theirs, but each leaf holds its whole count, and not an offset from its parent's.
-import ./point { Point }
+import ./point { Point, point_at }
 import ./slice { Slice, has_point }
 
 // Every message and edit has a clock, so copies share their branches.
@@ -108,15 +108,16 @@ pub fn TreeClock.merge(self, other: TreeClock) -> TreeClock {
   from_halves(@left().merge(other.left()), @right().merge(other.right()))
 }
 
-pub fn TreeClock.count(self, point: Point) -> Int {
-  claim result == count_at(self, point)
+// Returns the count at the point that has these digits.
+pub fn TreeClock.count(self, digits: [u8]) -> Int {
+  claim result == count_at(self, point_at(digits))
 
   match self {
     :flat(count) => count
-    :halves(left, right) => if point.is_in_right_half() {
-      right.count(point.within_half())
-    } else {
-      left.count(point.within_half())
+    :halves(left, right) => {
+      first = digits.last() else return left.count(digits)
+      rest = digits[..digits.size - 1]
+      if first == 1 { right.count(rest) } else { left.count(rest) }
     }
   }
 }

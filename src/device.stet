@@ -226,7 +226,7 @@ pub fn Device.receive(edit self, message: Message) -> Reaction {
     reply.replica == @replica and reply.body is not :handover(_)
   }
 
-  claim is_merge(@replica.edits, old @replica.edits, message.replica.edits)
+  claim is_merge(@replica.edits, old @replica, message.replica)
   claim @name == old @name
   claim if result.outcome is :accepted(_) and @slice is :whole { @replica.clock is :flat(_) }
   claim if message.body is :handover(handover)

@@ -110,8 +110,6 @@ pub proof fn devices_hold_the_latest_edits(fleet: Fleet, name: Name) {
     held.has(edits[number].made)
       == (seen.has(number)
         and not any later in 0..edits.size { seen.has(later) and supersedes(edits, later, number) })
-  } by {
-    history.latest_are_held(fleet.devices[name].replica, seen, edits, fleet.ledger.peak, number)
   }
 }
 
@@ -148,6 +146,7 @@ pub fn Fleet.clone(edit self, parent: Name) -> NewClone? {
   @ledger = proof_only(@ledger.with_handover(parent, kept, cloning.handover))
   proof ledger.newcomer_is_sound(@ledger)
   @ledger = proof_only(@ledger.with_newcomer())
+  prove is_exact(cloning.child.replica.clock, [], @history.edits)
   @history = proof_only(@history.with_newcomer())
   @devices[name] = cloning.child
   @next_name += 1
@@ -170,7 +169,7 @@ pub fn Fleet.set(edit self, name: Name, setting: Str, value: Str) -> Edit? {
   proof history.editing_accounts_for_all(
     @history,
     name,
-    was.replica,
+    was.replica.edits,
     made,
     @devices[name].replica.edits,
   )
@@ -233,6 +232,7 @@ pub fn Fleet.deliver(edit self, id: MessageId, name: Name) -> Delivery {
   )
   proof history.merging_accounts_for_all(
     @history.edits,
+    @ledger.peak,
     was.replica,
     @history.seen_by_device[name],
     message.replica,

@@ -3,10 +3,10 @@
 // messages without looking at any clock.
 import ./clock { TreeClock, count_at, is_ahead, is_at_most, is_maximum, is_raised_within }
 import ./ledger { maximum }
-import ./replica { Edit, Replica, is_merge, is_replacement }
+import ./replica { Edit, Replica, is_merge, reaches }
 import ./slice { Slice }
 
-// At its mark, the edit raised the count higher than it had ever been. It has seen itself.
+// No clock had reached the edit's mark before it was made. It has seen itself.
 pub spec data PastEdit { made: Edit, seen: List<Int> }
 
 pub spec data History {
@@ -67,7 +67,7 @@ pub spec fn is_exact(clock: TreeClock, seen: [Int], edits: [PastEdit]) -> Bool {
     if seen.has(number) {
       is_at_most(past.made.clock, clock)
     } else {
-      count_at(clock, past.made.mark) < count_at(past.made.clock, past.made.mark)
+      not reaches(clock, past.made.mark)
     }
   }
 }
@@ -77,7 +77,8 @@ pub spec fn are_sound(edits: [PastEdit], peak: TreeClock) -> Bool {
   every past in edits {
     is_exact(past.made.clock, past.seen, edits)
       and is_at_most(past.made.clock, peak)
-      and count_at(past.made.clock, past.made.mark) > 0
+      and reaches(past.made.clock, past.made.mark)
+      and past.made.mark.count > 0
   }
 }
 
@@ -128,43 +129,45 @@ pub proof fn editing_is_exact(
     and are_in_order(history.edits)
     and is_exact(was, history.seen_by_device[name], history.edits)
   require not is_ahead(peak, was, slice) and is_raised_within(made.clock, was, slice)
-  require count_at(made.clock, made.mark) > count_at(was, made.mark)
+  require reaches(made.clock, made.mark) and not reaches(was, made.mark)
 
   spec next = history.with_edit(name, made)
   claim is_exact(made.clock, next.seen_by_device[name], next.edits)
   claim are_sound(next.edits, maximum(peak, made.clock)) and are_in_order(next.edits)
-  claim count_at(peak, made.mark) < count_at(made.clock, made.mark)
+  claim not reaches(peak, made.mark)
 }
 
-pub spec fn has_seen(seen: [Int], edits: [PastEdit], made: Edit) -> Bool {
-  any number, past in edits { seen.has(number) and past.made == made }
+// Whether an edit has been seen, and nothing that's been seen supersedes it.
+spec fn is_latest(seen: [Int], edits: [PastEdit], number: Int) -> Bool {
+  require 0 <= number < edits.size
+
+  seen.has(number)
+    and not any later in 0..edits.size { seen.has(later) and supersedes(edits, later, number) }
 }
 
-// Each edit that's held has been seen, and each that's been seen is held or replaced by one that
-// is.
+// Just the latest edits are held.
 pub spec fn accounts_for(held: [Edit], seen: [Int], edits: [PastEdit]) -> Bool {
   opaque
   (every number in seen { number < edits.size })
-    and (every kept in held { has_seen(seen, edits, kept) })
-    and every number, past in edits {
-      if seen.has(number) { holds_or_replaces(held, past.made) }
-    }
-}
-
-spec fn holds_or_replaces(held: [Edit], made: Edit) -> Bool {
-  held.has(made) or any kept in held { is_replacement(kept, made) }
+    and (every kept in held {
+      any past in edits { past.made == kept }
+    })
+    and every number, past in edits { held.has(past.made) == is_latest(seen, edits, number) }
 }
 
 pub proof fn merging_accounts_for_all(
   edits: [PastEdit],
+  peak: TreeClock,
   a: Replica,
   a_seen: [Int],
   b: Replica,
   b_seen: [Int],
   merged: [Edit],
 ) {
+  require are_sound(edits, peak) and are_in_order(edits)
+  require is_exact(a.clock, a_seen, edits) and is_exact(b.clock, b_seen, edits)
   require accounts_for(a.edits, a_seen, edits) and accounts_for(b.edits, b_seen, edits)
-  require is_merge(merged, a.edits, b.edits)
+  require is_merge(merged, a, b)
   claim accounts_for(merged, a_seen + b_seen, edits)
 }
 
@@ -172,15 +175,14 @@ pub proof fn merging_accounts_for_all(
 pub proof fn editing_accounts_for_all(
   history: History,
   name: Int,
-  was: Replica,
+  was: [Edit],
   made: Edit,
   now: [Edit],
 ) {
-  require 0 <= name < history.seen_by_device.size
-  require accounts_for(was.edits, history.seen_by_device[name], history.edits)
-  require is_exact(was.clock, history.seen_by_device[name], history.edits)
-  require is_at_most(was.clock, made.clock) and not is_at_most(made.clock, was.clock)
-  require now == was.edits.filter(kept => kept.setting != made.setting) + [made]
+  require 0 <= name < history.seen_by_device.size and are_in_order(history.edits)
+  require accounts_for(was, history.seen_by_device[name], history.edits)
+  require every past in history.edits { past.made != made }
+  require now == was.filter(kept => kept.setting != made.setting) + [made]
 
   spec next = history.with_edit(name, made)
   claim accounts_for(now, next.seen_by_device[name], next.edits)
@@ -191,33 +193,7 @@ pub proof fn unseen_edit_is_harmless(held: [Edit], seen: [Int], edits: [PastEdit
   about accounts_for(held, seen, edits + [new])
 
   require accounts_for(held, seen, edits)
+  require every past in edits { past.made != new.made }
 
   claim accounts_for(held, seen, edits + [new])
-}
-
-// An edit is held exactly if it's been seen, and nothing that's been seen supersedes it.
-pub proof fn latest_are_held(
-  replica: Replica,
-  seen: [Int],
-  edits: [PastEdit],
-  peak: TreeClock,
-  number: Int,
-) {
-  require are_sound(edits, peak)
-    and are_in_order(edits)
-    and accounts_for(replica.edits, seen, edits)
-  require 0 <= number < edits.size
-  claim replica.edits.has(edits[number].made)
-    == (seen.has(number)
-      and not any later in 0..edits.size { seen.has(later) and supersedes(edits, later, number) })
-
-  made = edits[number].made
-  prove every later in 0..edits.size {
-    is_replacement(edits[later].made, made) == supersedes(edits, later, number)
-  }
-
-  // The later edit is held, or is replaced by one that is, and that replaces this one too.
-  prove every later in 0..edits.size {
-    if seen.has(later) and is_replacement(edits[later].made, made) { not replica.edits.has(made) }
-  }
 }

@@ -18,6 +18,25 @@ pub fn Point.in_left_half(self) -> Point {
   if self is :start { :start } else { :left(self) }
 }
 
+// A point's binary digits, with the first one last. Unlike a Point, they're quick to hash.
+pub type Digits = List<u8>
+
+pub spec fn point_at(digits: [u8]) -> Point {
+  first = digits.last() else return :start
+  rest = point_at(digits[..digits.size - 1])
+  if first == 1 { :right(rest) } else { :left(rest) }
+}
+
+pub fn Point.digits(self) -> Digits {
+  claim point_at(result) == self
+
+  match self {
+    :start => []
+    :left(rest) => rest.digits() + [0]
+    :right(rest) => rest.digits() + [1]
+  }
+}
+
 // Drops the last binary 1, so 0.1011 becomes 0.101, and 0 stays as it is. If a slice was made by
 // halving another, this takes its first point to that one's.
 pub fn Point.rounded_down(self) -> Point {

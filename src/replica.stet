@@ -1,36 +1,26 @@
 // One device's copy of the shared settings.
 import ./clock { TreeClock, count_at, is_ahead, is_at_most, is_maximum, is_raised_within }
-import ./point { Point }
+import ./point { Digits, Point, point_at }
 import ./slice { Slice, has_point, is_tidy, tidy_is_empty }
 
-// `clock` is the device's clock just after it made the edit, which raised the count at `mark`.
-pub data Edit { value: Text, setting: Text, clock: TreeClock, mark: Frozen<Point> }
+// A point whose count an edit raised, and the count that it raised it to. In a fleet, no two edits
+// have the same mark, and a clock reaches an edit's mark exactly if it has seen that edit.
+pub data Mark { digits: Frozen<Digits>, count: Int }
+
+pub spec fn reaches(clock: TreeClock, mark: Mark) -> Bool {
+  count_at(clock, point_at(mark.digits)) >= mark.count
+}
+
+// `clock` is the device's clock just after it made the edit.
+pub data Edit { value: Text, setting: Text, clock: TreeClock, mark: Mark }
 
 // `edits` has those that nothing has replaced yet. Several for one setting are a conflict.
 pub type Replica { pub readonly clock: TreeClock, pub readonly edits: List<Edit> }
-  claim every a in @edits {
-    every b in @edits { not is_replacement(a, b) }
-  }
+  claim every made in @edits { reaches(@clock, made.mark) }
   // No edit is held twice, which would show it as its own rival.
   claim @edits.all_distinct(made => made)
 
 pub fn Replica.new() -> Replica { Replica { clock: :flat(0), edits: [] } }
-
-pub spec fn is_replacement(later: Edit, earlier: Edit) -> Bool {
-  opaque
-  later.setting == earlier.setting
-    and is_at_most(earlier.clock, later.clock)
-    and not is_at_most(later.clock, earlier.clock)
-}
-
-// A clock that hasn't seen an edit falls short at its mark, which saves comparing most whole trees.
-fn Edit.replaces(self, other: Edit) -> Bool {
-  claim result == is_replacement(self, other)
-
-  @setting == other.setting
-    and @clock.count(other.mark) >= other.clock.count(other.mark)
-    and @clock.compare(other.clock) is :after
-}
 
 // Gives the setting a new value, which settles any conflict that this replica has for it. Returns
 // none if the slice is empty.
@@ -42,20 +32,19 @@ pub fn Replica.set(edit self, owned: Slice, setting: Str, value: Str) -> Edit? {
       and made.value == value
       and made.clock == @clock
       and is_raised_within(@clock, old @clock, owned)
-      and count_at(@clock, made.mark) > count_at(old @clock, made.mark)
+      and reaches(@clock, made.mark)
+      and not reaches(old @clock, made.mark)
       and @edits == (old @edits).filter(kept => kept.setting != setting) + [made]
   }
 
   proof tidy_is_empty(owned)
   clock = try @clock.advance(owned)
-  mark = clock.point_ahead_of(@clock) else panic("an event raises some count")
-  made = Edit { setting, value, clock, mark: Frozen.of(mark) }
+  raised = clock.point_ahead_of(@clock) else panic("an event raises some count")
+  digits = raised.digits()
+  mark = Mark { count: clock.count(digits), digits: Frozen.of(digits) }
+  made = Edit { setting, value, clock, mark }
   @clock = clock
   @edits.retain(kept => kept.setting != setting)
-  prove every kept in @edits {
-    not is_replacement(made, kept) and not is_replacement(kept, made)
-  }
-
   @edits.push(made)
   made
 }
@@ -75,29 +64,37 @@ pub fn Replica.record_receipt(edit self, received: Slice, owned: Slice) {
   @clock = advanced.simplify(owned)
 }
 
-// An edit is only dropped for one that replaces it, and none is made up.
-pub spec fn is_merge(merged: [Edit], a: [Edit], b: [Edit]) -> Bool {
-  opaque
-  (every mine in a {
-    merged.has(mine) or any theirs in b { is_replacement(theirs, mine) }
-  })
-    and (every theirs in b {
-      merged.has(theirs) or any mine in a { is_replacement(mine, theirs) }
-    })
-    and every kept in merged { a.has(kept) or b.has(kept) }
+// A replica that has seen an edit and doesn't hold it has seen it replaced.
+pub spec fn has_dropped(replica: Replica, made: Edit) -> Bool {
+  reaches(replica.clock, made.mark) and not any held in replica.edits { held.mark == made.mark }
 }
 
-// Takes in all that another replica has seen.
+pub spec fn is_merge(merged: [Edit], mine: Replica, theirs: Replica) -> Bool {
+  opaque
+  every made: Edit {
+    merged.has(made)
+      == ((mine.edits.has(made) and not has_dropped(theirs, made))
+        or (theirs.edits.has(made) and not reaches(mine.clock, made.mark)))
+  }
+}
+
+// Takes in all that another replica in the fleet has seen. Hundreds of devices can leave it with
+// thousands of rivals, so it goes by their marks, and never compares one edit with another.
 pub fn Replica.merge(edit self, other: Replica) {
   claim is_maximum(@clock, old @clock, other.clock)
-  claim is_merge(@edits, old @edits, other.edits)
+  claim is_merge(@edits, old self, other)
 
-  unseen = other.edits.filter(theirs => not @edits.has(theirs))
-  added = unseen.filter(theirs => not @edits.any(mine => mine.replaces(theirs)))
-  @edits.retain(mine => not added.any(theirs => theirs.replaces(mine)))
-  @edits.append(added)
+  my_marks = @marks()  // These have all been reached, and are quicker to look up than the clock.
+  their_marks = other.marks()
+  unseen = other.edits.filter(made => not my_marks.has(made.mark) and not @has_reached(made.mark))
+  @edits.retain(made => their_marks.has(made.mark) or not other.has_reached(made.mark))
+  @edits.append(unseen)
   @clock = @clock.merge(other.clock)
 }
+
+fn Replica.marks(self) -> Set<Mark> { Set.of(@edits.map(made => made.mark)) }
+
+fn Replica.has_reached(self, mark: Mark) -> Bool { @clock.count(mark.digits) >= mark.count }
 
 // Each edit's value is listed under its setting, and nothing else is.
 pub spec fn lists_values(values: Map<Text, List<Text>>, edits: [Edit]) -> Bool {
