@@ -3,7 +3,8 @@
 ## Open questions about the spec
 
 - **Who gets a slice back if the parent has gone?** The spec doesn't say. Here it goes to whoever
-  now holds the first point of the parent's slice, and if nobody answers for that, to an ancestor.
+  now holds the first point of the parent's slice. If nobody answers for that, it goes to the holder
+  of a lower point, who needn't be an ancestor, and in the end to device 0.
 - **May a device know how long a message can take?** The spec doesn't say. Here an heir does, and
   puts off retiring until the slice has had time to reach it. Only rule 7 depends on that.
 - **Can a stranded slice ever be recovered?** The spec only rules out a timeout as the reason.

@@ -145,6 +145,21 @@ test "a silent parent keeps its slice, and its clone's goes to an ancestor" {
   expect first.slice.intervals() == ["0.0*", "0.11*"] and parent.slice.intervals() == ["0.10*"]
 }
 
+test "if the parent is silent, a slice may go to a device that isn't an ancestor" {
+  var first = Device.first(0, timing)
+  var grandparent = first.running_child(1)
+  var parent = grandparent.running_child(2)
+  var child = parent.running_child(3)
+  _ = first.receive(grandparent.leave_to(edit first))
+  var cousin = first.running_child(4)
+  expect child.retire()
+  for _ in 0..patience { _ = child.tick() }
+
+  _ = child.receive(cousin.reply_to(child.next_message()))
+  _ = cousin.receive(child.next_message())
+  expect cousin.slice.intervals() == ["0.10*", "0.111*"]
+}
+
 test "an heir stays for a round trip after its offer, and can then leave" {
   var first = Device.first(0, Timing { patience: 1, round_trip: 4 })
   var parent = first.running_child(1)
