@@ -78,7 +78,7 @@ pub type Device {
 }
   claim is_tidy(@slice) and (@slice is :empty) == (@phase is :waiting | :retired)
   claim every sending in @outbox { is_at_most(sending.handover.clock, @replica.clock) }
-  // An heir doesn't start to leave while a slice may be on its way to it.
+  // An heir doesn't start to leave until the rounds that it promised have passed.
   claim @rounds_promised == 0 or @phase is :active
 
 // What a message made a device do, apart from learning what its sender had seen.

@@ -137,6 +137,7 @@ pub data NewClone { name: Name, handover: Handover }
 // Returns none unless the parent is active.
 pub fn Fleet.clone(edit self, parent: Name) -> NewClone? {
   require @devices.has(parent)
+  claim (result is not none) == ((old @devices)[parent].phase is :active)
   claim keeps_slices(old @devices, @devices, parent)
 
   name = @next_name
@@ -156,6 +157,7 @@ pub fn Fleet.clone(edit self, parent: Name) -> NewClone? {
 // Returns none if the device has no slice.
 pub fn Fleet.set(edit self, name: Name, setting: Str, value: Str) -> Edit? {
   require @devices.has(name)
+  claim (result is none) == ((old @devices)[name].slice is :empty)
   claim if result is some(made) {
     @history.edits.size == (old @history).edits.size + 1
       and @history.edits[@history.edits.size - 1].made == made
@@ -211,7 +213,7 @@ pub fn Fleet.deliver(edit self, id: MessageId, name: Name) -> Delivery {
   // A handover that reaches its address is accepted exactly if it's still open, unless that
   // device has retired.
   claim if old @mail[id].body is :handover(handover)
-      and (old @devices)[name].is_at(handover.to)
+      and (old @ledger).is_at(name, handover.to)
       and (old @devices)[name].phase is not :retired {
     (result.outcome is :accepted(_)) == (old @ledger).is_open(handover)
   }
