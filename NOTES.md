@@ -8,7 +8,14 @@
 - **May a device know how long a message can take?** The spec doesn't say. Here an heir does, and
   puts off retiring until the slice has had time to reach it. Only rule 7 depends on that.
 - **Can a stranded slice ever be recovered?** The spec only rules out a timeout as the reason.
-  Nothing here recovers one, so each adds a little to every clock for good.
+  Nothing here recovers one, so each adds to every clock for good. At the defaults, 5,000 clones
+  strand 83 slices, and clocks reach 676 counters.
+- **Must a lab cope with thousands of lost handovers in a row?** The spec speaks of hundreds of
+  devices. Each loss halves the parent's slice again, so time, memory and the report all grow with
+  the square of their number. With `--loss 100`, 1,000 clones take a second or so, and 5,000 take
+  36 s and 420 MB. Nothing limits that. The alternative is to refuse to split a very small slice.
+- **Should a crash's length be an option of its own?** The spec doesn't say. Here it follows
+  `--patience`, so a huge patience also makes outages, and the run, that long.
 - **What does a crash destroy?** Here a device either comes back with its latest state, or never
   comes back. Restoring an older snapshot of a device, or running one snapshot twice, would copy
   its slice. A lab must make each copy a clone, with a name that it has never used.

@@ -18,9 +18,11 @@ an unreliable network.
 The same options and `--seed` give the same run. The report has:
 
 - **Clock sizes** as the run goes on, beside what one counter for each device would come to.
-- **Conflicts:** edits to the same setting, neither of which had seen the other.
+- **Conflicts:** edits to the same setting, neither of which had seen the other. They're counted once
+  some device holds both, so a few are replaced or lost before they count.
 - **Stranded slices,** whose device died or whose handover was lost. `0.01*` means the numbers that
-  begin 0.01 in binary, from a quarter up to a half. Each one makes later clocks a little larger.
+  begin 0.01 in binary, from a quarter up to a half. Each one makes later clocks larger for good, by
+  about 8 counters at the defaults.
 
 The default run takes under a second, and 500 clones with 300 devices at a time take about 4. Each
 message carries its sender's clock and all of its settings, and takes time in proportion to them.
@@ -76,5 +78,6 @@ These are proved of single operations:
   sizes and message counts are checked in one whole report.
 - That the stranded slices are just what device 0 lacks.
 - The simulation's faults and timings.
+- That the time for a message grows no faster than the lab does.
 
 Overflow of a count and the depth of a tree are checked at run time.
