@@ -224,6 +224,8 @@ pub fn Fleet.deliver(edit self, id: MessageId, name: Name) -> Delivery {
   spec merged = was.replica.clock.merge(message.replica.clock)
   reaction = device.receive(message)
   proof ledger.delivery_is_sound(@ledger, was, message, reaction.outcome, merged, device)
+
+  // The merged clock, and the merged edits, agree with all that either side had seen.
   proof history.merging_is_exact(
     @history.edits,
     was.replica.clock,
