@@ -168,6 +168,12 @@ pub fn Fleet.set(edit self, name: Name, setting: Str, value: Str) -> Edit? {
   spec was = @devices[name]
   made = try @devices[name].set(setting, value)
   proof history.editing_is_exact(@history, @ledger.peak, name, was.slice, was.replica.clock, made)
+
+  // No other device seems to have seen the new edit.
+  prove every other, device in @devices {
+    other == name or not replica.reaches(device.replica.clock, made.mark)
+  }
+
   proof history.editing_accounts_for_all(
     @history,
     name,
