@@ -28,6 +28,7 @@ pub data Plan {
   delay: Rounds = 3,                  // the most rounds that a message takes
   patience: Rounds = 20,              // rounds that a device keeps resending a handover
   trace: Bool = false,                // print each event before the report
+  script: Bool = false,               // follow commands from standard input, with no other option
 }
 
 pub Plan is cli.Cli

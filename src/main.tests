@@ -104,3 +104,24 @@ test "a whole report" with scenarios {
       """
   })
 }
+
+test "a script can't be given another option" with scenarios {
+  with_tool(() => {
+    for options in ["--script --seed 1", "--trace --script", "--script --help"] {
+      result = run_command(options, input: "show 0\n")
+      expect result.exit_code == 2 and result.stdout.is_empty()
+      expect result.stderr.contains("--script can't be used with another option")
+    }
+  })
+}
+
+test "a script stops at its first bad line, and every line is counted" with scenarios {
+  with_tool(() => {
+    input = "set 0 k v\r\n\n  # a comment\nclone 0 a as x\ngossip 0 a as x\nshow 0\n"
+    expect run_command("--script", input: input) == CommandResult {
+      exit_code: 2,
+      stdout: "0#1 sets k to v\n0 makes clone a, and sends it 0.1*\n",
+      stderr: "line 5: the label x has been used\n",
+    }
+  })
+}

@@ -131,7 +131,7 @@ fn percent(slice: Slice) -> Text {
   if share < 0.01 { "<0.01%" } else if share > 99.99 { ">99.99%" } else { "{share.to_fixed(2)}%" }
 }
 
-fn intervals(slice: Slice) -> Text { slice.intervals().join(" ") }
+pub fn intervals(slice: Slice) -> Text { slice.intervals().join(" ") }
 
 // After many losses a slice can be in dozens of pieces, which wouldn't fit in a table.
 fn first_intervals(slice: Slice) -> Text {
@@ -139,4 +139,4 @@ fn first_intervals(slice: Slice) -> Text {
   if all.size <= 2 { intervals(slice) } else { "{all[0]} and {all.size - 1} more" }
 }
 
-fn counted(count: Int, noun: Str) -> Text { count.with_noun(noun, "{noun}s") }
+pub fn counted(count: Int, noun: Str) -> Text { count.with_noun(noun, "{noun}s") }

@@ -1,0 +1,153 @@
+// A lab that follows a script. All that it does to its devices goes through the fleet, so the
+// fleet's claims hold for every script.
+import ./command { BadLine, Command }
+import ./device { Address, Name, Timing }
+import ./fleet { Fleet, MessageId, first_name }
+import ./replica { Edit, Mark }
+import ./report { counted, intervals }
+
+// A device tries everything once, and an heir doesn't stay for its slice.
+const timing = Timing { patience: 1, round_trip: 0 }
+
+// `word` is the script's name for the device.
+data Emulator { word: Text, edits_made: Int = 0 }
+
+data Envelope { id: MessageId, to: Address }
+
+data NamedEdit { name: Text, made: Edit }
+
+pub type Script {
+  fleet: Fleet,
+  emulators: List<Emulator>,  // every device that there has been, by its name in the fleet
+  names: Map<Text, Name>,
+  labels: Map<Text, Envelope>,
+  edits: List<NamedEdit>,  // oldest first
+  edits_by_mark: Map<Mark, Int>,
+  output: List<Text>,
+}
+
+pub fn Script.new() -> Script {
+  Script {
+    fleet: Fleet.new(timing),
+    emulators: [Emulator { word: "0" }],
+    names: Map.of_pairs([("0", first_name)]),
+    labels: Map(),
+    edits: [],
+    edits_by_mark: Map(),
+    output: [],
+  }
+}
+
+// Carries out one line, and returns the lines to print. A script can't go on after a bad line.
+pub fn Script.run(edit self, line: [u8]) -> List<Text> {
+  if command.parse(line) is some(next) { @carry_out(next) }
+  replace(edit @output, [])
+}
+
+fn Script.carry_out(edit self, next: Command) {
+  match next {
+    :clone(parent, clone, label) => @clone(parent, clone, label)
+    :gossip(sender, receiver, label) => @gossip(sender, receiver, label)
+    :deliver(label) => @deliver(@labels.get(label) else fail bad("there's no label {label}"))
+    :set(word, setting, value) => @set(word, setting, value)
+    :show(word) => @show(word)
+    else => fail bad("that command isn't supported yet")
+  }
+}
+
+fn bad(take reason: Text) -> BadLine { BadLine { reason } }
+
+// Returns a device that's still there.
+fn Script.find(self, word: Str) -> Name {
+  name = @names.get(word) else fail bad("there's no device {word}")
+  name
+}
+
+fn Script.find_owner(self, word: Str) -> Name {
+  name = @find(word)
+  if @fleet.devices[name].slice is :empty { fail bad("{word} has no slice") }
+  name
+}
+
+fn Script.clone(edit self, parent: Str, word: Str, label: Str?) {
+  name = @find_owner(parent)
+  if @names.has(word) { fail bad("the name {word} has been used") }
+  clone = @fleet.clone(name) else panic("a device that has a slice is active")
+  @names[word] = clone.name
+  @emulators.push(Emulator { word })
+  @output.push("{parent} makes clone {word}, and sends it {intervals(clone.handover.slice)}")
+  @send(name, clone.handover.to, label)
+}
+
+fn Script.gossip(edit self, sender: Str, receiver: Str, label: Str?) {
+  from = @find(sender)
+  to = @find(receiver)
+  if from == to { fail bad("{sender} can't gossip to itself") }
+  @output.push("{sender} gossips to {receiver}")
+  @send(from, :device(to), label)
+}
+
+// A device's first message in a round is its handover if it has one, or else its search for an
+// heir, or else gossip. A script only sends that one.
+fn Script.next_message(edit self, name: Name) -> MessageId {
+  ids = @fleet.tick(name)
+  for id in ids[1..] { @fleet.forget(id) }
+  ids[0]
+}
+
+fn Script.send(edit self, sender: Name, to: Address, label: Str?) {
+  envelope = Envelope { id: @next_message(sender), to }
+  if label is some(word) {
+    if @labels.has(word) { fail bad("the label {word} has been used") }
+    @labels[word] = envelope
+  } else {
+    @deliver(envelope)
+    @fleet.forget(envelope.id)
+  }
+}
+
+fn Script.receiver(self, address: Address) -> Name? {
+  for name, device in @fleet.devices {
+    if device.is_at(address) { return name }
+  }
+
+  none
+}
+
+fn Script.deliver(edit self, envelope: Envelope) {
+  name = @receiver(envelope.to) else return @output.push("nobody receives it")
+  delivery = @fleet.deliver(envelope.id, name)
+  if delivery.reply is some(receipt) { @fleet.forget(receipt) }
+  action = match delivery.outcome {
+    :nothing => "hears from {@emulators[@fleet.mail[envelope.id].sender].word}"
+    :accepted(handover) => "accepts {intervals(handover.slice)}"
+    :repeated(handover) => "ignores a repeated handover of {intervals(handover.slice)}"
+    :returned(_) => panic("only an heir's offer makes a device return its slice")
+  }
+
+  @output.push("{@emulators[name].word} {action}")
+}
+
+fn Script.set(edit self, word: Str, setting: Str, value: Str) {
+  name = @find_owner(word)
+  made = @fleet.set(name, setting, value) else panic("a device that has a slice can edit")
+  @emulators[name].edits_made += 1
+  edit_name = "{word}#{@emulators[name].edits_made}"
+  @output.push("{edit_name} sets {setting} to {value}")
+  @edits_by_mark[made.mark] = @edits.size
+  @edits.push(NamedEdit { name: edit_name, made })
+}
+
+fn Script.show(edit self, word: Str) {
+  device = @fleet.devices[@find(word)]
+  slice = if device.slice is :empty { "no slice" } else { intervals(device.slice) }
+  counters = counted(device.replica.clock.counters(), "counter")
+  @output.push("{word} has {slice}, and a clock of {counters}")
+
+  var held = device.replica.edits.map(made => @edits_by_mark[made.mark])
+  held.sort_by(number => (@edits[number].made.setting[..], number))
+  for rivals in held.chunks_by(number => @edits[number].made.setting[..]) {
+    values = rivals.map(number => "{@edits[number].made.value} ({@edits[number].name})")
+    @output.push("  {@edits[rivals[0]].made.setting}: {values.join(" or ")}")
+  }
+}

@@ -1,0 +1,63 @@
+// Runs the commands, which are separated by semicolons here, and returns what the last one printed.
+fn last_output(commands: Str) -> List<Text> {
+  var script = Script.new(), output = List<Text>()
+  for line in commands.split(';') { output = script.run(line) }
+  output
+}
+
+// Returns why the last command is refused, after all the others have run.
+fn refusal(commands: Str) -> Text {
+  var script = Script.new()
+  lines = commands.split(';').list()
+  for line in lines[..lines.size - 1] { _ = script.run(line) }
+  _ = script.run(lines[lines.size - 1]) catch e { return e.reason }
+  "none"
+}
+
+test "a message arrives at once, unless it has a label" {
+  expect last_output("clone 0 a") == ["0 makes clone a, and sends it 0.1*", "a accepts 0.1*"]
+  expect last_output("clone 0 a as x") == ["0 makes clone a, and sends it 0.1*"]
+  expect last_output("clone 0 a; gossip a 0") == ["a gossips to 0", "0 hears from a"]
+  expect last_output("clone 0 a; gossip a 0 as a") == ["a gossips to 0"]
+}
+
+test "a handover is accepted once, and is never resent" {
+  expect last_output("clone 0 a as x; deliver x") == ["a accepts 0.1*"]
+  expect last_output("clone 0 a as x; deliver x; clone a b; deliver x")
+    == ["a ignores a repeated handover of 0.1*"]
+  expect last_output("clone 0 a as x; set 0 k v; gossip 0 a; gossip a 0; show a")
+    == ["a has no slice, and a clock of 2 counters", "  k: v (0#1)"]
+}
+
+test "a message carries what its sender had seen when it was sent" {
+  expect last_output("clone 0 a; set 0 k old; gossip 0 a as x; set 0 k new; deliver x; show a")[1..]
+    == ["  k: old (0#1)"]
+}
+
+test "a handover isn't acknowledged, so its sender learns nothing" {
+  expect last_output("clone 0 a as x; deliver x; set a k v; deliver x; show 0")
+    == ["0 has 0.0*, and a clock of 1 counter"]
+}
+
+test "settings are shown in byte order, and rivals oldest first" {
+  edits = "set a k same; set 0 é 1; set 0 k same; set 0 k10 2; set 0 k2 3; set 0 Z 4"
+  expect last_output("clone 0 a; {edits}; gossip a 0; show 0")[1..] == [
+    "  Z: 4 (0#5)",
+    "  k: same (a#1) or same (0#2)",
+    "  k10: 2 (0#3)",
+    "  k2: 3 (0#4)",
+    "  é: 1 (0#1)",
+  ]
+}
+
+test refusal {
+  "show a"                          => "there's no device a"
+  "clone a b"                       => "there's no device a"
+  "gossip 0 a"                      => "there's no device a"
+  "deliver x"                       => "there's no label x"
+  "clone 0 0"                       => "the name 0 has been used"
+  "clone 0 a as x; gossip 0 a as x" => "the label x has been used"
+  "clone 0 a as x; clone a b"       => "a has no slice"
+  "clone 0 a as x; set a k v"       => "a has no slice"
+  "gossip 0 0"                      => "0 can't gossip to itself"
+}
