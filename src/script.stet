@@ -10,7 +10,7 @@ import ./report { counted, intervals }
 const timing = Timing { patience: 1, round_trip: 0 }
 
 // `word` is the script's name for the device.
-data Emulator { word: Text, edits_made: Int = 0 }
+data Emulator { word: Text, edits_made: Int = 0, is_down: Bool = false }
 
 data Envelope { id: MessageId, to: Address }
 
@@ -48,8 +48,12 @@ fn Script.carry_out(edit self, next: Command) {
   match next {
     :clone(parent, clone, label) => @clone(parent, clone, label)
     :gossip(sender, receiver, label) => @gossip(sender, receiver, label)
+    :retire(word, label) => @retire(word, label)
     :deliver(label) => @deliver(@labels.get(label) else fail bad("there's no label {label}"))
     :set(word, setting, value) => @set(word, setting, value)
+    :crash(word) => @crash(word)
+    :restart(word) => @restart(word)
+    :destroy(word) => @destroy(word)
     :show(word) => @show(word)
     else => fail bad("that command isn't supported yet")
   }
@@ -60,11 +64,18 @@ fn bad(take reason: Text) -> BadLine { BadLine { reason } }
 // Returns a device that's still there.
 fn Script.find(self, word: Str) -> Name {
   name = @names.get(word) else fail bad("there's no device {word}")
+  if not @fleet.devices.has(name) { fail bad("{word} is gone") }
+  name
+}
+
+fn Script.find_running(self, word: Str) -> Name {
+  name = @find(word)
+  if @emulators[name].is_down { fail bad("{word} is down") }
   name
 }
 
 fn Script.find_owner(self, word: Str) -> Name {
-  name = @find(word)
+  name = @find_running(word)
   if @fleet.devices[name].slice is :empty { fail bad("{word} has no slice") }
   name
 }
@@ -80,11 +91,40 @@ fn Script.clone(edit self, parent: Str, word: Str, label: Str?) {
 }
 
 fn Script.gossip(edit self, sender: Str, receiver: Str, label: Str?) {
-  from = @find(sender)
+  from = @find_running(sender)
   to = @find(receiver)
   if from == to { fail bad("{sender} can't gossip to itself") }
   @output.push("{sender} gossips to {receiver}")
   @send(from, :device(to), label)
+}
+
+fn Script.retire(edit self, word: Str, label: Str?) {
+  name = @find_owner(word)
+  if name == first_name { fail bad("device {word} can't retire") }
+  if not @fleet.retire(name) { panic("a clone that has a slice can always leave") }
+  (heir, offer) = @find_heir(name) else fail bad("{word} finds no heir")
+  :returned(handover) = @fleet.deliver(offer, name).outcome else panic("an offer is taken up")
+  @fleet.forget(offer)
+  @output.push("{word} retires, and sends {intervals(handover.slice)} to {@emulators[heir].word}")
+  @send(name, handover.to, label)
+  @fleet.discard(name)
+}
+
+// Lets a leaving device ask each candidate, down to the holder of 0. Returns the first who answers,
+// and its offer. The question and the offer carry all that the two have seen.
+fn Script.find_heir(edit self, name: Name) -> (Name, MessageId)? {
+  loop {
+    question = @next_message(name)
+    candidate = @fleet.mail[question].address() else panic("a leaving device seeks an heir")
+    if @receiver(candidate) is some(heir) {
+      offer = @fleet.deliver(question, heir).reply else panic("an active device makes an offer")
+      @fleet.forget(question)
+      return (heir, offer)
+    }
+
+    @fleet.forget(question)
+    if candidate is :holder(:start) { return none }
+  }
 }
 
 // A device's first message in a round is its handover if it has one, or else its search for an
@@ -108,7 +148,7 @@ fn Script.send(edit self, sender: Name, to: Address, label: Str?) {
 
 fn Script.receiver(self, address: Address) -> Name? {
   for name, device in @fleet.devices {
-    if device.is_at(address) { return name }
+    if device.is_at(address) and not @emulators[name].is_down { return name }
   }
 
   none
@@ -136,6 +176,26 @@ fn Script.set(edit self, word: Str, setting: Str, value: Str) {
   @output.push("{edit_name} sets {setting} to {value}")
   @edits_by_mark[made.mark] = @edits.size
   @edits.push(NamedEdit { name: edit_name, made })
+}
+
+fn Script.crash(edit self, word: Str) {
+  name = @find_running(word)
+  @emulators[name].is_down = true
+  @output.push("{word} crashes")
+}
+
+fn Script.restart(edit self, word: Str) {
+  name = @find(word)
+  if not @emulators[name].is_down { fail bad("{word} is running") }
+  @emulators[name].is_down = false
+  @output.push("{word} restarts")
+}
+
+fn Script.destroy(edit self, word: Str) {
+  name = @find(word)
+  if name == first_name { fail bad("device {word} can't be destroyed") }
+  @fleet.discard(name)
+  @output.push("{word} is destroyed")
 }
 
 fn Script.show(edit self, word: Str) {

@@ -50,6 +50,45 @@ test "settings are shown in byte order, and rivals oldest first" {
   ]
 }
 
+test "a device that's down or gone receives nothing" {
+  lab = "clone 0 a as x; gossip 0 a as y"
+  expect last_output("{lab}; {each("crash", "destroy")} a; deliver {each("x", "y")}")
+    == ["nobody receives it"]
+  expect last_output("{lab}; crash a; deliver x; restart a; deliver x") == ["a accepts 0.1*"]
+}
+
+test "the search for an heir passes over slices that are down, destroyed or on their way" {
+  lab = "clone 0 a; clone a b; clone b c"
+  expect last_output("{lab}; retire c")[0] == "c retires, and sends 0.111* to b"
+  expect last_output("{lab}; {each("crash b", "destroy b", "retire b as x")}; retire c")
+    == ["c retires, and sends 0.111* to a", "a accepts 0.111*"]
+  expect last_output("{lab}; crash b; crash a; retire c")[0] == "c retires, and sends 0.111* to 0"
+}
+
+test "an heir learns what the leaver had seen, though the return never arrives" {
+  expect last_output("clone 0 a; set a k v; retire a as x; show 0")
+    == ["0 has 0.0*, and a clock of 2 counters", "  k: v (a#1)"]
+}
+
+test "a return goes to whoever holds the heir's first point when it arrives" {
+  lab = "clone 0 a; clone a b; retire b as x; retire a as y"
+  expect last_output("{lab}; deliver x") == ["nobody receives it"]
+  expect last_output("{lab}; deliver y; deliver x") == ["0 accepts 0.11*"]
+  expect last_output("{lab}; deliver y; clone 0 c; deliver x") == ["c accepts 0.11*"]
+}
+
+test "a device that's down or gone can't act" {
+  action = each("clone a b", "gossip a 0", "retire a", "set a k v", "crash a")
+  expect refusal("clone 0 a; crash a; {action}") == "a is down"
+  expect refusal("clone 0 a; {each("retire", "destroy")} a; {action}") == "a is gone"
+}
+
+test "a device that's down can be named, and one that's gone can't" {
+  action = each("gossip 0 a", "restart a", "destroy a", "show a")
+  expect refusal("clone 0 a; crash a; {action}") == "none"
+  expect refusal("clone 0 a; {each("retire", "destroy")} a; {action}") == "a is gone"
+}
+
 test refusal {
   "show a"                          => "there's no device a"
   "clone a b"                       => "there's no device a"
@@ -60,4 +99,10 @@ test refusal {
   "clone 0 a as x; clone a b"       => "a has no slice"
   "clone 0 a as x; set a k v"       => "a has no slice"
   "gossip 0 0"                      => "0 can't gossip to itself"
+  "clone 0 a; destroy a; clone 0 a" => "the name a has been used"
+  "clone 0 a as x; retire a"        => "a has no slice"
+  "clone 0 a; crash 0; retire a"    => "a finds no heir"
+  "restart 0"                       => "0 is running"
+  "retire 0"                        => "device 0 can't retire"
+  "destroy 0"                       => "device 0 can't be destroyed"
 }
