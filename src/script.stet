@@ -1,6 +1,7 @@
 // A lab that follows a script. All that it does to its devices goes through the fleet, so the
 // fleet's claims hold for every script.
 import ./command { BadLine, Command }
+import ./clock { Order }
 import ./device { Address, Name, Timing }
 import ./fleet { Fleet, MessageId, first_name }
 import ./replica { Edit, Mark }
@@ -22,6 +23,7 @@ pub type Script {
   names: Map<Text, Name>,
   labels: Map<Text, Envelope>,
   edits: List<NamedEdit>,  // oldest first
+  edits_by_name: Map<Text, Int>,
   edits_by_mark: Map<Mark, Int>,
   output: List<Text>,
 }
@@ -33,6 +35,7 @@ pub fn Script.new() -> Script {
     names: Map.of_pairs([("0", first_name)]),
     labels: Map(),
     edits: [],
+    edits_by_name: Map(),
     edits_by_mark: Map(),
     output: [],
   }
@@ -54,8 +57,9 @@ fn Script.carry_out(edit self, next: Command) {
     :crash(word) => @crash(word)
     :restart(word) => @restart(word)
     :destroy(word) => @destroy(word)
+    :compare(first, second) =>
+      @output.push("{first} is {relation(@compare(first, second))} {second}")
     :show(word) => @show(word)
-    else => fail bad("that command isn't supported yet")
   }
 }
 
@@ -174,6 +178,7 @@ fn Script.set(edit self, word: Str, setting: Str, value: Str) {
   @emulators[name].edits_made += 1
   edit_name = "{word}#{@emulators[name].edits_made}"
   @output.push("{edit_name} sets {setting} to {value}")
+  @edits_by_name[edit_name] = @edits.size
   @edits_by_mark[made.mark] = @edits.size
   @edits.push(NamedEdit { name: edit_name, made })
 }
@@ -196,6 +201,21 @@ fn Script.destroy(edit self, word: Str) {
   if name == first_name { fail bad("device {word} can't be destroyed") }
   @fleet.discard(name)
   @output.push("{word} is destroyed")
+}
+
+fn Script.find_edit(self, name: Str) -> Int {
+  @edits_by_name.get(name) else fail bad("there's no edit {name}")
+}
+
+fn Script.compare(self, first: Str, second: Str) -> Order {
+  @edits[@find_edit(first)].made.clock.compare(@edits[@find_edit(second)].made.clock)
+}
+
+table relation(order: Order) -> Str {
+  :before     => "before"
+  :after      => "after"
+  :concurrent => "concurrent with"
+  :same       => "the same as"
 }
 
 fn Script.show(edit self, word: Str) {

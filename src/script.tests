@@ -89,6 +89,19 @@ test "a device that's down can be named, and one that's gone can't" {
   expect refusal("clone 0 a; {each("retire", "destroy")} a; {action}") == "a is gone"
 }
 
+test "compare tells which edit had seen which, even after they're replaced or lost" {
+  lab = "set 0 k v; clone 0 a; set a k v; set 0 k v; destroy a"
+  expect last_output("{lab}; compare 0#1 a#1") == ["0#1 is before a#1"]
+  expect last_output("{lab}; compare 0#2 0#1") == ["0#2 is after 0#1"]
+  expect last_output("{lab}; compare a#1 0#2") == ["a#1 is concurrent with 0#2"]
+  expect last_output("{lab}; compare a#1 a#1") == ["a#1 is the same as a#1"]
+}
+
+test "a device can be named like an edit" {
+  expect last_output("clone 0 0#1; set 0 k v; set 0#1 k v; compare 0#1 0#1#1")
+    == ["0#1 is concurrent with 0#1#1"]
+}
+
 test refusal {
   "show a"                          => "there's no device a"
   "clone a b"                       => "there's no device a"
@@ -102,6 +115,8 @@ test refusal {
   "clone 0 a; destroy a; clone 0 a" => "the name a has been used"
   "clone 0 a as x; retire a"        => "a has no slice"
   "clone 0 a; crash 0; retire a"    => "a finds no heir"
+  "set 0 k v; compare 0#1 0#2"      => "there's no edit 0#2"
+  "set 0 k v; compare 0#01 0#1"     => "there's no edit 0#01"
   "restart 0"                       => "0 is running"
   "retire 0"                        => "device 0 can't retire"
   "destroy 0"                       => "device 0 can't be destroyed"
