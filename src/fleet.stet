@@ -187,6 +187,11 @@ pub fn Fleet.set(edit self, name: Name, setting: Str, value: Str) -> Edit? {
   made
 }
 
+// Whether any device that's still there has seen one of this fleet's edits.
+pub fn Fleet.has_seen(self, made: Edit) -> Bool {
+  @devices.any((_, device) => device.replica.has_reached(made.mark))
+}
+
 // Returns false unless the device is an active clone that expects no slice.
 pub fn Fleet.retire(edit self, name: Name) -> Bool {
   require @devices.has(name)

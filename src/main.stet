@@ -43,5 +43,6 @@ fn run_script() -> u8 {
     }
   }
 
+  for text in script.ending() { Console.print(text) }
   0
 }

@@ -94,7 +94,7 @@ pub fn Replica.merge(edit self, other: Replica) {
 
 fn Replica.marks(self) -> Set<Mark> { Set.of(@edits.map(made => made.mark)) }
 
-fn Replica.has_reached(self, mark: Mark) -> Bool { @clock.count(mark.digits) >= mark.count }
+pub fn Replica.has_reached(self, mark: Mark) -> Bool { @clock.count(mark.digits) >= mark.count }
 
 // Each edit's value is listed under its setting, and nothing else is.
 pub spec fn lists_values(values: Map<Text, List<Text>>, edits: [Edit]) -> Bool {

@@ -17,6 +17,8 @@ data Envelope { id: MessageId, to: Address }
 
 data NamedEdit { name: Text, made: Edit }
 
+type Cause = destroyed(Name) | lost_handover(sender: Name)
+
 pub type Script {
   fleet: Fleet,
   emulators: List<Emulator>,  // every device that there has been, by its name in the fleet
@@ -25,6 +27,8 @@ pub type Script {
   edits: List<NamedEdit>,  // oldest first
   edits_by_name: Map<Text, Int>,
   edits_by_mark: Map<Mark, Int>,
+  // The slices that no device has, as they're written. A handover is here until it's accepted.
+  stranded: Map<Text, Cause>,
   output: List<Text>,
 }
 
@@ -37,6 +41,7 @@ pub fn Script.new() -> Script {
     edits: [],
     edits_by_name: Map(),
     edits_by_mark: Map(),
+    stranded: Map(),
     output: [],
   }
 }
@@ -90,7 +95,9 @@ fn Script.clone(edit self, parent: Str, word: Str, label: Str?) {
   clone = @fleet.clone(name) else panic("a device that has a slice is active")
   @names[word] = clone.name
   @emulators.push(Emulator { word })
-  @output.push("{parent} makes clone {word}, and sends it {intervals(clone.handover.slice)}")
+  slice = intervals(clone.handover.slice)
+  @stranded[slice] = :lost_handover(name)
+  @output.push("{parent} makes clone {word}, and sends it {slice}")
   @send(name, clone.handover.to, label)
 }
 
@@ -109,7 +116,9 @@ fn Script.retire(edit self, word: Str, label: Str?) {
   (heir, offer) = @find_heir(name) else fail bad("{word} finds no heir")
   :returned(handover) = @fleet.deliver(offer, name).outcome else panic("an offer is taken up")
   @fleet.forget(offer)
-  @output.push("{word} retires, and sends {intervals(handover.slice)} to {@emulators[heir].word}")
+  slice = intervals(handover.slice)
+  @stranded[slice] = :lost_handover(name)
+  @output.push("{word} retires, and sends {slice} to {@emulators[heir].word}")
   @send(name, handover.to, label)
   @fleet.discard(name)
 }
@@ -164,7 +173,11 @@ fn Script.deliver(edit self, envelope: Envelope) {
   if delivery.reply is some(receipt) { @fleet.forget(receipt) }
   action = match delivery.outcome {
     :nothing => "hears from {@emulators[@fleet.mail[envelope.id].sender].word}"
-    :accepted(handover) => "accepts {intervals(handover.slice)}"
+    :accepted(handover) => {
+      slice = intervals(handover.slice)
+      _ = @stranded.swap_remove(slice) else panic("a slice is only accepted while it's on its way")
+      "accepts {slice}"
+    }
     :repeated(handover) => "ignores a repeated handover of {intervals(handover.slice)}"
     :returned(_) => panic("only an heir's offer makes a device return its slice")
   }
@@ -199,6 +212,8 @@ fn Script.restart(edit self, word: Str) {
 fn Script.destroy(edit self, word: Str) {
   name = @find(word)
   if name == first_name { fail bad("device {word} can't be destroyed") }
+  slice = @fleet.devices[name].slice
+  if slice is not :empty { @stranded[intervals(slice)] = :destroyed(name) }
   @fleet.discard(name)
   @output.push("{word} is destroyed")
 }
@@ -230,4 +245,32 @@ fn Script.show(edit self, word: Str) {
     values = rivals.map(number => "{@edits[number].made.value} ({@edits[number].name})")
     @output.push("  {@edits[rivals[0]].made.setting}: {values.join(" or ")}")
   }
+}
+
+// Returns the lines to print after the script's last line.
+pub fn Script.ending(self) -> List<Text> {
+  // No two of these slices overlap, so their texts are in the same order as their first points.
+  var lines =
+    @stranded.keys().sorted().map(slice => "Stranded: {slice}, as {@explain(@stranded[slice])}")
+  if lines.is_empty() { lines.push("Stranded: none") }
+  lost = @lost_edits().map(number => @edits[number].name)
+  lines.push("Lost edits: {if lost.is_empty() { "none" } else { lost.join(" ") }}")
+  lines
+}
+
+fn Script.explain(self, cause: Cause) -> Text {
+  match cause {
+    :destroyed(name) => "{@emulators[name].word} was destroyed"
+    :lost_handover(sender) => "a handover from {@emulators[sender].word} was lost"
+  }
+}
+
+// Returns the numbers of the edits that no remaining device has seen, oldest first.
+fn Script.lost_edits(self) -> List<Int> {
+  var lost = List<Int>()
+  for number, past in @edits {
+    if not @fleet.has_seen(past.made) { lost.push(number) }
+  }
+
+  lost
 }

@@ -5,6 +5,12 @@ fn last_output(commands: Str) -> List<Text> {
   output
 }
 
+fn ending_of(commands: Str) -> List<Text> {
+  var script = Script.new()
+  for line in commands.split(';') { _ = script.run(line) }
+  script.ending()
+}
+
 // Returns why the last command is refused, after all the others have run.
 fn refusal(commands: Str) -> Text {
   var script = Script.new()
@@ -100,6 +106,30 @@ test "compare tells which edit had seen which, even after they're replaced or lo
 test "a device can be named like an edit" {
   expect last_output("clone 0 0#1; set 0 k v; set 0#1 k v; compare 0#1 0#1#1")
     == ["0#1 is concurrent with 0#1#1"]
+}
+
+expect ending_of("") == ["Stranded: none", "Lost edits: none"]
+
+test "a slice that's in pieces is stranded in full, and is placed by its first point" {
+  lab = "clone 0 a; clone a b; clone b c; clone c d; clone d e; destroy b; destroy d"
+  expect ending_of("{lab}; retire e; retire c; retire a as x") == [
+    "Stranded: 0.10* 0.1110* 0.11111*, as a handover from a was lost",
+    "Stranded: 0.110*, as b was destroyed",
+    "Stranded: 0.11110*, as d was destroyed",
+    "Lost edits: none",
+  ]
+}
+
+test "a repeat doesn't account for a later handover of the same slice" {
+  expect ending_of("clone 0 a; retire a as x; deliver x; clone 0 b as y; deliver x")[0]
+    == "Stranded: 0.1*, as a handover from 0 was lost"
+}
+
+test "an edit is lost if only a message has seen it, and not if a device has seen it replaced" {
+  lab = "clone 0 a; clone 0 b; set b k 1; set a k 2; set b k 3; gossip b 0 as x; destroy b"
+  expect ending_of("{lab}; destroy a").last() == "Lost edits: b#1 a#1 b#2"
+  expect ending_of("{lab}; crash a").last() == "Lost edits: b#1 b#2"
+  expect ending_of("{lab}; deliver x; destroy a").last() == "Lost edits: a#1"
 }
 
 test refusal {
