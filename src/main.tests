@@ -125,3 +125,294 @@ test "a script stops at its first bad line, and every line is counted" with scen
     }
   })
 }
+
+fn check_script(input: Str, stdout: Str, error: Str = "") {
+  with_tool(() => {
+    exit_code = if error.is_empty() { 0 } else { 2 }
+    expect run_command("--script", input: input)
+      == CommandResult { exit_code, stdout, stderr: error }
+  })
+}
+
+test "a script's conflict is shown, and then settled" with scenarios {
+  input = """
+    # Two emulators edit the theme, and one settles it.
+    set 0 theme plain
+    clone 0 pixel
+    clone 0 galaxy
+
+    set pixel theme dark
+    set galaxy theme light
+    set\tgalaxy   Zone UTC
+    gossip galaxy pixel
+    show pixel
+    compare 0#1 pixel#1
+    compare pixel#1 galaxy#1
+    set pixel theme dark
+    compare pixel#2 galaxy#1
+    compare galaxy#2 galaxy#2
+    retire galaxy
+    retire pixel
+    show 0
+
+    """
+  output = """
+    0#1 sets theme to plain
+    0 makes clone pixel, and sends it 0.1*
+    pixel accepts 0.1*
+    0 makes clone galaxy, and sends it 0.01*
+    galaxy accepts 0.01*
+    pixel#1 sets theme to dark
+    galaxy#1 sets theme to light
+    galaxy#2 sets Zone to UTC
+    galaxy gossips to pixel
+    pixel hears from galaxy
+    pixel has 0.1*, and a clock of 3 counters
+      Zone: UTC (galaxy#2)
+      theme: dark (pixel#1) or light (galaxy#1)
+    0#1 is before pixel#1
+    pixel#1 is concurrent with galaxy#1
+    pixel#2 sets theme to dark
+    pixel#2 is after galaxy#1
+    galaxy#2 is the same as galaxy#2
+    galaxy retires, and sends 0.01* to 0
+    0 accepts 0.01*
+    pixel retires, and sends 0.1* to 0
+    0 accepts 0.1*
+    0 has 0.*, and a clock of 1 counter
+      Zone: UTC (galaxy#2)
+      theme: dark (pixel#2)
+    Stranded: none
+    Lost edits: none
+
+    """
+  check_script(input, output)
+}
+
+test "a script's handovers arrive late and again" with scenarios {
+  input = """
+    clone 0 a as grant
+    show a
+    deliver grant
+    deliver grant
+    clone a b
+    set b locale fr
+    retire b as back
+    show a
+    retire a
+    deliver back
+    deliver grant
+    clone 0 c
+    deliver back
+    retire c
+    show 0
+
+    """
+  output = """
+    0 makes clone a, and sends it 0.1*
+    a has no slice, and a clock of 1 counter
+    a accepts 0.1*
+    a ignores a repeated handover of 0.1*
+    a makes clone b, and sends it 0.11*
+    b accepts 0.11*
+    b#1 sets locale to fr
+    b retires, and sends 0.11* to a
+    a has 0.10*, and a clock of 3 counters
+      locale: fr (b#1)
+    a retires, and sends 0.10* to 0
+    0 accepts 0.10*
+    0 accepts 0.11*
+    nobody receives it
+    0 makes clone c, and sends it 0.1*
+    c accepts 0.1*
+    c ignores a repeated handover of 0.11*
+    c retires, and sends 0.1* to 0
+    0 accepts 0.1*
+    0 has 0.*, and a clock of 1 counter
+      locale: fr (b#1)
+    Stranded: none
+    Lost edits: none
+
+    """
+  check_script(input, output)
+}
+
+test "a script's edit is lost with its device" with scenarios {
+  input = """
+    clone 0 a
+    set a retries 3
+    gossip a 0 as slow
+    set a retries 5
+    set 0 retries 3
+    gossip a 0 as never
+    destroy a
+    deliver slow
+    show 0
+    compare a#2 0#1
+    set 0 retries 4
+    compare a#1 0#2
+    compare a#2 0#2
+
+    """
+  output = """
+    0 makes clone a, and sends it 0.1*
+    a accepts 0.1*
+    a#1 sets retries to 3
+    a gossips to 0
+    a#2 sets retries to 5
+    0#1 sets retries to 3
+    a gossips to 0
+    a is destroyed
+    0 hears from a
+    0 has 0.0*, and a clock of 2 counters
+      retries: 3 (a#1) or 3 (0#1)
+    a#2 is concurrent with 0#1
+    0#2 sets retries to 4
+    a#1 is before 0#2
+    a#2 is concurrent with 0#2
+    Stranded: 0.1*, as a was destroyed
+    Lost edits: a#2
+
+    """
+  check_script(input, output)
+}
+
+test "a script's devices find heirs while another is down" with scenarios {
+  input = """
+    clone 0 a
+    clone a b
+    clone b c
+    set c api v2
+    set b api v1
+    crash b
+    gossip c b
+    retire c
+    show a
+    clone a d
+    restart b
+    retire b
+    show a
+    retire d
+    retire a
+    show 0
+
+    """
+  output = """
+    0 makes clone a, and sends it 0.1*
+    a accepts 0.1*
+    a makes clone b, and sends it 0.11*
+    b accepts 0.11*
+    b makes clone c, and sends it 0.111*
+    c accepts 0.111*
+    c#1 sets api to v2
+    b#1 sets api to v1
+    b crashes
+    c gossips to b
+    nobody receives it
+    c retires, and sends 0.111* to a
+    a accepts 0.111*
+    a has 0.10* 0.111*, and a clock of 4 counters
+      api: v2 (c#1)
+    a makes clone d, and sends it 0.111*
+    d accepts 0.111*
+    b restarts
+    b retires, and sends 0.110* to a
+    a accepts 0.110*
+    a has 0.10* 0.110*, and a clock of 2 counters
+      api: v2 (c#1) or v1 (b#1)
+    d retires, and sends 0.111* to a
+    a accepts 0.111*
+    a retires, and sends 0.1* to 0
+    0 accepts 0.1*
+    0 has 0.*, and a clock of 1 counter
+      api: v2 (c#1) or v1 (b#1)
+    Stranded: none
+    Lost edits: none
+
+    """
+  check_script(input, output)
+}
+
+test "a script strands slices in each way" with scenarios {
+  input = """
+    clone 0 a
+    clone 0 b
+    clone a c as unsent
+    clone b d
+    set d sound off
+    set a sound on
+    set b font large
+    retire d as back
+    crash b
+    deliver back
+    destroy a
+    destroy c
+    deliver unsent
+    show b
+
+    """
+  output = """
+    0 makes clone a, and sends it 0.1*
+    a accepts 0.1*
+    0 makes clone b, and sends it 0.01*
+    b accepts 0.01*
+    a makes clone c, and sends it 0.11*
+    b makes clone d, and sends it 0.011*
+    d accepts 0.011*
+    d#1 sets sound to off
+    a#1 sets sound to on
+    b#1 sets font to large
+    d retires, and sends 0.011* to b
+    b crashes
+    nobody receives it
+    a is destroyed
+    c is destroyed
+    nobody receives it
+    b has 0.010*, and a clock of 4 counters
+      font: large (b#1)
+      sound: off (d#1)
+    Stranded: 0.011*, as a handover from d was lost
+    Stranded: 0.10*, as a was destroyed
+    Stranded: 0.11*, as a handover from a was lost
+    Lost edits: a#1
+
+    """
+  check_script(input, output)
+}
+
+test "a script can't reuse a name" with scenarios {
+  input = """
+    clone 0 a
+    retire a
+
+    # a name is never used twice
+    clone 0 a
+    show 0
+
+    """
+  output = """
+    0 makes clone a, and sends it 0.1*
+    a accepts 0.1*
+    a retires, and sends 0.1* to 0
+    0 accepts 0.1*
+
+    """
+  check_script(input, output, "line 5: the name a has been used\n")
+}
+
+test "a script can't retire a device that finds no heir" with scenarios {
+  input = """
+    clone 0 a
+    crash 0
+    retire a
+    restart 0
+
+    """
+  output = """
+    0 makes clone a, and sends it 0.1*
+    a accepts 0.1*
+    0 crashes
+
+    """
+  check_script(input, output, "line 3: a finds no heir\n")
+}
