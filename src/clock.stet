@@ -103,9 +103,26 @@ pub fn TreeClock.merge(self, other: TreeClock) -> TreeClock {
   claim is_maximum(result, self, other)
   claim if self is :flat(_) and is_at_most(other, self) { result == self }
 
+  // A new clone shares the whole of its parent's clock.
+  if self is :flat(_) and @compare(other) is :before { return other }
+  @raised_to(other) else self
+}
+
+// Returns none if `other` adds nothing. Stranded slices can give a clock thousands of counts that
+// never change again, so the branches that stay as they were are shared, and not built anew.
+fn TreeClock.raised_to(self, other: TreeClock) -> TreeClock? {
+  claim (result is none) == is_at_most(other, self)
+  claim if result is some(raised) { is_maximum(raised, self, other) }
+
   proof halves_of(other)
-  if self is :flat(a) and other is :flat(b) { return :flat(max(a, b)) }
-  from_halves(@left().merge(other.left()), @right().merge(other.right()))
+  if self is :flat(a) and other is :flat(b) {
+    return if a < b { other } else { none }
+  }
+
+  left = @left().raised_to(other.left())
+  right = @right().raised_to(other.right())
+  if left is none and right is none { return none }
+  from_halves(left else @left(), right else @right())
 }
 
 // Returns the count at the point that has these digits.
