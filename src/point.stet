@@ -5,16 +5,16 @@ pub type Point = start | left(Point) | right(Point)
 pub fn Point.is_in_right_half(self) -> Bool { self is :right(_) }
 
 // Returns the same point, measured within the half that it's in.
-pub fn Point.within_half(self) -> Point {
+pub fn Point.within_half(self) -> read Point {
   match self {
-    :start => :start
+    :start => self
     :left(rest) | :right(rest) => rest
   }
 }
 
 // The opposite of `within_half`, for the left half. It adds no zero that would be the last digit,
 // so that equal points are written alike.
-pub fn Point.in_left_half(self) -> Point {
+pub fn Point.in_left_half(take self) -> Point {
   if self is :start { :start } else { :left(self) }
 }
 
