@@ -162,7 +162,7 @@ pub fn Fleet.set(edit self, name: Name, setting: Str, value: Str) -> Edit? {
     @history.edits.size == (old @history).edits.size + 1
       and @history.edits[@history.edits.size - 1].made == made
       and made.setting == setting
-      and made.value == value
+      and made.new_value == value
   }
 
   spec was = @devices[name]

@@ -101,7 +101,7 @@ fn Trial.deliver(edit self, id: MessageId, name: Name) {
 fn Trial.check_settings(self, name: Name) {
   seen = @seen_by_device[name].keys()
   current = seen.filter(number => not seen.any(later => @replaces(later, number)))
-  held = @fleet.devices[name].replica.edits.map(made => made.value)
+  held = @fleet.devices[name].replica.edits.map(made => made.new_value)
   expect held.sorted() == current.map(number => "{number}").sorted()
 }
 

@@ -3,7 +3,7 @@
 // messages without looking at any clock.
 import ./clock { TreeClock, count_at, is_ahead, is_at_most, is_maximum, is_raised_within }
 import ./ledger { maximum }
-import ./replica { Edit, Replica, is_merge, reaches }
+import ./replica { Edit, Replica, is_merge, is_replacement, reaches }
 import ./slice { Slice }
 
 // No clock had reached the edit's mark before it was made. It has seen itself.
@@ -182,7 +182,7 @@ pub proof fn editing_accounts_for_all(
   require 0 <= name < history.seen_by_device.size and are_in_order(history.edits)
   require accounts_for(was, history.seen_by_device[name], history.edits)
   require every past in history.edits { past.made != made }
-  require now == was.filter(kept => kept.setting != made.setting) + [made]
+  require is_replacement(now, was, made)
 
   spec next = history.with_edit(name, made)
   claim accounts_for(now, next.seen_by_device[name], next.edits)

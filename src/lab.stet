@@ -150,7 +150,7 @@ fn Lab.send(edit self, id: MessageId) {
 
 spec fn has_rival(held: [Edit], value: Str) -> Bool {
   any made in held {
-    made.value == value and held.count(other => other.setting == made.setting) >= 2
+    made.new_value == value and held.count(other => other.setting == made.setting) >= 2
   }
 }
 

@@ -90,7 +90,7 @@ fn Lab.next_rivals(self) -> List<Text> {
     held = ahead.fleet.devices[name].replica.edits
     for made in held {
       if held.any(other => other != made and other.setting == made.setting) {
-        rivals.push(made.value)
+        rivals.push(made.new_value)
       }
     }
   }
@@ -106,8 +106,8 @@ test "each conflict is reported in the round that it's first held, and is a real
     expected.extend(lab.next_rivals())
     for entry in lab.step() {
       if entry.event is :edited(made) {
-        expect not edits.has(made.value)
-        edits[made.value] = made
+        expect not edits.has(made.new_value)
+        edits[made.new_value] = made
       }
 
       if entry.event is :found_conflict(setting, values) {

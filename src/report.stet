@@ -12,7 +12,7 @@ pub fn trace_line(entry: Entry) -> Text {
 fn action(event: Event) -> Text {
   match event {
     :cloned(clone, handover) => "makes clone {clone}, and sends it {intervals(handover.slice)}"
-    :edited(made) => "sets {made.setting} to {made.value}"
+    :edited(made) => "sets {made.setting} to {made.new_value}"
     :found_conflict(setting, values) => "finds a conflict in {setting}: {values.join(" or ")}"
     :returned(handover) => "retires, and sends back {intervals(handover.slice)}"
     :accepted(handover) => "accepts {intervals(handover.slice)}"

@@ -79,7 +79,7 @@ fn Run.check_conflicts(self) {
     setting = "setting-{number}"
     edits = @entries.filter_map(
       entry => if entry.event is :edited(made) and made.setting == setting {
-        made.value
+        made.new_value
       } else {
         none
       }
@@ -91,7 +91,7 @@ fn Run.check_conflicts(self) {
     )
     held = @lab.fleet.devices[first_name].replica.edits.filter(made => made.setting == setting)
     rows.push(
-      "{setting} {edits.size} {rivals} {final_value(held.map(made => made.value).sorted())}"
+      "{setting} {edits.size} {rivals} {final_value(held.map(made => made.new_value).sorted())}"
     )
     all_edits += edits.size
     all_rivals += rivals

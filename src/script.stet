@@ -242,7 +242,7 @@ fn Script.show(edit self, word: Str) {
   var held = device.replica.edits.map(made => @edits_by_mark[made.mark])
   held.sort_by(number => (@edits[number].made.setting[..], number))
   for rivals in held.chunks_by(number => @edits[number].made.setting[..]) {
-    values = rivals.map(number => "{@edits[number].made.value} ({@edits[number].name})")
+    values = rivals.map(number => "{@edits[number].made.new_value} ({@edits[number].name})")
     @output.push("  {@edits[rivals[0]].made.setting}: {values.join(" or ")}")
   }
 }
