@@ -66,4 +66,5 @@ None.
 - Any word can be a name, even `as`. A label may be the same word as a device's name.
 - Only spaces and tabs separate words, and a line ends with LF or CR LF. A line that isn't UTF-8 is
   malformed, unless it's a comment.
+- `show` writes a number of counters without commas, unlike a random run's report.
 - A bad line prints nothing to standard output. Input that can't be read also exits with 2.

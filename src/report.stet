@@ -139,4 +139,4 @@ fn first_intervals(slice: Slice) -> Text {
   if all.size <= 2 { intervals(slice) } else { "{all[0]} and {all.size - 1} more" }
 }
 
-pub fn counted(count: Int, noun: Str) -> Text { count.with_noun(noun, "{noun}s") }
+fn counted(count: Int, noun: Str) -> Text { count.with_noun(noun, "{noun}s") }

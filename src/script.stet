@@ -5,7 +5,7 @@ import ./clock { Order }
 import ./device { Address, Name, Timing }
 import ./fleet { Fleet, MessageId, first_name }
 import ./replica { Edit, Mark }
-import ./report { counted, intervals }
+import ./report { intervals }
 
 // A device tries everything once, and an heir doesn't stay for its slice.
 const timing = Timing { patience: 1, round_trip: 0 }
@@ -236,8 +236,9 @@ table relation(order: Order) -> Str {
 fn Script.show(edit self, word: Str) {
   device = @fleet.devices[@find(word)]
   slice = if device.slice is :empty { "no slice" } else { intervals(device.slice) }
-  counters = counted(device.replica.clock.counters(), "counter")
-  @output.push("{word} has {slice}, and a clock of {counters}")
+  counters = device.replica.clock.counters()
+  noun = if counters == 1 { "counter" } else { "counters" }
+  @output.push("{word} has {slice}, and a clock of {counters} {noun}")
 
   var held = device.replica.edits.map(made => @edits_by_mark[made.mark])
   held.sort_by(number => (@edits[number].made.setting[..], number))

@@ -1,0 +1,61 @@
+#!/bin/sh
+# Runs the built program, $PROGRAM, on scripts of 100,000 lines with 20 devices at a time.
+set -eu
+
+# Takes the number of settings, and the percent of clones that are destroyed and don't retire.
+write_script() {
+  awk -v settings="$1" -v destroyed="$2" '
+    function below(n) { seed = seed * 16807 % 2147483647; return seed % n }
+    function say(line) { print line; lines++ }
+    BEGIN {
+      seed = 1; live[0] = "0"; count = 1
+      while (lines < 100000) {
+        kind = below(100); at = below(count); a = live[at]; b = live[below(count)]
+        if (kind < 20 && count < 20) {
+          live[count++] = "d" lines
+          say("clone " a " d" lines)
+        } else if (kind < 20 && at > 0) {
+          live[at] = live[--count]
+          say((below(100) < destroyed ? "destroy " : "retire ") a)
+        } else if (kind < 50 && a != b) {
+          say("gossip " a " " b)
+        } else if (kind < 57 && a != b) {
+          say("gossip " a " " b " as m" labels++)
+        } else if (kind < 64 && labels > 0) {
+          say("deliver m" below(labels))
+        } else if (kind < 90 || edits == 0) {
+          edit[edits++] = a "#" ++made[a]
+          say("set " a " s" below(settings) " v" lines)
+        } else if (kind < 99) {
+          say("compare " edit[below(edits)] " " edit[below(edits)])
+        } else {
+          say("show " a)
+        }
+      }
+      while (count > 1) say("retire " live[--count])
+      say("show 0")
+    }' > script
+}
+
+# Each takes under 10 s of CPU time, so this leaves room for a slow machine.
+run() { (ulimit -t 40 && "$PROGRAM" --script < script > out); }
+
+# Every slice comes back, however many settings there are.
+for settings in 8 1000; do
+  write_script "$settings" 0
+  run
+  [ "$(grep '^0 has ' out | tail -n 1)" = '0 has 0.*, and a clock of 1 counter' ]
+  [ "$(tail -n 2 out)" = "$(printf 'Stranded: none\nLost edits: none')" ]
+done
+
+# Hundreds of slices are stranded, so clocks have thousands of counters.
+write_script 8 10
+run
+[ "$(grep -c '^Stranded: .* was destroyed$' out)" = "$(grep -c '^destroy ' script)" ]
+grep -q 'a clock of [0-9]\{4\} counters$' out
+tail -n 1 out | grep -q '^Lost edits: d'
+
+# Every edit is to a new setting, and every one is lost.
+awk 'BEGIN { print "clone 0 a"; for (i = 1; i < 99999; i++) print "set a s" i " v"; print "destroy a" }' > script
+run
+[ "$(tail -n 1 out | tr ' ' '\n' | grep -c '^a#')" = 99998 ]
