@@ -2,7 +2,9 @@
 // can lose, delay, repeat or misdeliver any message, and leave any device silent for any time.
 import ./clock { is_at_most }
 import ./device { Device, Handover, Message, Name, Outcome, Timing }
-import ./history { History, accounts_for, are_in_order, are_sound, is_exact, supersedes }
+import ./history {
+  History, accounts_for, are_in_order, are_sound, is_exact, is_true_order, supersedes,
+}
 import ./ledger { Ledger }
 import ./point { Point }
 import ./replica { Edit }
@@ -18,7 +20,7 @@ pub type Fleet {
   pub readonly next_name: Name,
   next_message: MessageId,
   ledger: ProofOnly<Ledger>,
-  history: ProofOnly<History>,
+  pub readonly history: ProofOnly<History>,
 }
   // No two devices own overlapping slices.
   claim every a, one in @devices {
@@ -43,6 +45,8 @@ pub type Fleet {
       is_at_most(first.made.clock, second.made.clock) == second.seen.has(number)
     }
   }
+  // The true history of edits only changes when one is made.
+  claim every method except [set] { @history.edits == (old @history).edits }
   // Whoever has the whole line has a clock of one counter.
   claim every _, device in @devices {
     if device.slice is :whole { device.replica.clock is :flat(_) }
@@ -86,12 +90,7 @@ pub proof fn comparisons_are_true(fleet: Fleet, a: Int, b: Int) {
 
   require 0 <= a < edits.size and 0 <= b < edits.size
 
-  claim match edits[a].made.clock.compare(edits[b].made.clock) {
-    :same => a == b
-    :before => edits[b].seen.has(a) and not edits[a].seen.has(b)
-    :after => edits[a].seen.has(b) and not edits[b].seen.has(a)
-    :concurrent => a != b and not edits[a].seen.has(b) and not edits[b].seen.has(a)
-  }
+  claim is_true_order(edits[a].made.clock.compare(edits[b].made.clock), edits, a, b)
 }
 
 // At any time, a device holds just the edits that it has seen, apart from those that had been seen
@@ -187,8 +186,16 @@ pub fn Fleet.set(edit self, name: Name, setting: Str, value: Str) -> Edit? {
   made
 }
 
-// Whether any device that's still there has seen one of this fleet's edits.
+// Whether any device that's still there has seen an edit, by what really happened.
+pub spec fn Fleet.remembers(self, number: Int) -> Bool {
+  any name, _ in @devices { @history.seen_by_device[name].has(number) }
+}
+
 pub fn Fleet.has_seen(self, made: Edit) -> Bool {
+  claim every number, past in @history.edits {
+    if past.made == made { result == @remembers(number) }
+  }
+
   @devices.any((_, device) => device.replica.has_reached(made.mark))
 }
 

@@ -1,7 +1,7 @@
 // Why clocks, and the edits that devices hold, agree with the true history. This is only for
 // proofs. Edits are numbered in the order that they're made, and the `seen` lists follow the
 // messages without looking at any clock.
-import ./clock { TreeClock, count_at, is_ahead, is_at_most, is_maximum, is_raised_within }
+import ./clock { Order, TreeClock, count_at, is_ahead, is_at_most, is_maximum, is_raised_within }
 import ./ledger { maximum }
 import ./replica { Edit, Replica, is_merge, is_replacement, reaches }
 import ./slice { Slice }
@@ -58,6 +58,18 @@ pub spec fn supersedes(edits: [PastEdit], later: Int, earlier: Int) -> Bool {
   later != earlier
     and edits[later].made.setting == edits[earlier].made.setting
     and edits[later].seen.has(earlier)
+}
+
+// How two edits really stand to each other.
+pub spec fn is_true_order(order: Order, edits: [PastEdit], a: Int, b: Int) -> Bool {
+  require 0 <= a < edits.size and 0 <= b < edits.size
+
+  match order {
+    :same => a == b
+    :before => edits[b].seen.has(a) and not edits[a].seen.has(b)
+    :after => edits[a].seen.has(b) and not edits[b].seen.has(a)
+    :concurrent => a != b and not edits[a].seen.has(b) and not edits[b].seen.has(a)
+  }
 }
 
 // The clock covers each edit that has been seen, and falls short of the mark of each other one.

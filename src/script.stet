@@ -4,6 +4,7 @@ import ./command { BadLine, Command }
 import ./clock { Order }
 import ./device { Address, Name, Timing }
 import ./fleet { Fleet, MessageId, first_name }
+import ./history { is_true_order }
 import ./replica { Edit, Mark }
 import ./report { intervals }
 
@@ -31,6 +32,14 @@ pub type Script {
   stranded: Map<Text, Cause>,
   output: List<Text>,
 }
+  // The script has every edit in the fleet's true history, and can find each by its name.
+  claim @edits.size == @fleet.history.edits.size
+  claim every number, past in @edits {
+    past.made == @fleet.history.edits[number].made and @edits_by_name.has(past.name)
+  }
+  claim every name, number in @edits_by_name {
+    0 <= number < @edits.size and @edits[number].name == name
+  }
 
 pub fn Script.new() -> Script {
   Script {
@@ -223,6 +232,13 @@ fn Script.find_edit(self, name: Str) -> Int {
 }
 
 fn Script.compare(self, first: Str, second: Str) -> Order {
+  // Any edit that's been made will do, and the answer is what really happened.
+  claim succeeds
+    == (@edits.any(past => past.name == first) and @edits.any(past => past.name == second))
+  claim if succeeds {
+    is_true_order(result, @fleet.history.edits, @edits_by_name[first], @edits_by_name[second])
+  }
+
   @edits[@find_edit(first)].made.clock.compare(@edits[@find_edit(second)].made.clock)
 }
 
@@ -268,6 +284,12 @@ fn Script.explain(self, cause: Cause) -> Text {
 
 // Returns the numbers of the edits that no remaining device has seen, oldest first.
 fn Script.lost_edits(self) -> List<Int> {
+  claim every number: Int {
+    result.has(number) == (0 <= number < @fleet.history.edits.size and not @fleet.remembers(number))
+  }
+
+  claim every at in 1..result.size { result[at - 1] < result[at] }
+
   var lost = List<Int>()
   for number, past in @edits {
     if not @fleet.has_seen(past.made) { lost.push(number) }
