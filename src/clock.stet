@@ -195,21 +195,38 @@ pub fn TreeClock.simplify(self, owned: Slice) -> TreeClock {
   claim leaf_count(result) <= leaf_count(self)
   claim if owned is :whole { result is :flat(_) }
 
-  :halves(left, right) = self else return self
+  @simplified(owned).clock
+}
+
+// Finding `lowest` again at each level would take time for the square of the tree's depth.
+type Simplified { clock: TreeClock, lowest: Int }
+
+fn TreeClock.simplified(self, owned: Slice) -> Simplified {
+  claim is_raised_within(result.clock, self, owned)
+  claim leaf_count(result.clock) <= leaf_count(self)
+  claim if owned is :whole { result.clock is :flat(_) }
+
+  :halves(left, right) = self else return Simplified { clock: self, lowest: @lowest() }
   match owned {
-    :empty => self
-    :whole => :flat(@highest())
+    :empty => Simplified { clock: self, lowest: @lowest() }
+    :whole => level(@highest())
     :halves(:whole, owned_right) => {
-      neighbor = right.simplify(owned_right)
-      from_halves(:flat(max(left.highest(), neighbor.lowest())), neighbor)
+      neighbor = right.simplified(owned_right)
+      side_by_side(level(max(left.highest(), neighbor.lowest)), neighbor)
     }
     :halves(owned_left, :whole) => {
-      neighbor = left.simplify(owned_left)
-      from_halves(neighbor, :flat(max(right.highest(), neighbor.lowest())))
+      neighbor = left.simplified(owned_left)
+      side_by_side(neighbor, level(max(right.highest(), neighbor.lowest)))
     }
     :halves(owned_left, owned_right) =>
-      from_halves(left.simplify(owned_left), right.simplify(owned_right))
+      side_by_side(left.simplified(owned_left), right.simplified(owned_right))
   }
+}
+
+fn level(count: Int) -> Simplified { Simplified { clock: :flat(count), lowest: count } }
+
+fn side_by_side(left: Simplified, right: Simplified) -> Simplified {
+  Simplified { clock: from_halves(left.clock, right.clock), lowest: min(left.lowest, right.lowest) }
 }
 
 // A clock with one interval raised. The cost is the branches that this added, and then its depth.

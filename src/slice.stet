@@ -154,18 +154,22 @@ pub fn Slice.share(self) -> F64 {
 // Lists the slice's intervals in order, each by the binary digits that all its points begin with.
 // So "0.01*" runs from a quarter up to a half, and "0.*" is the whole line.
 pub fn Slice.intervals(self) -> List<Text> {
-  var intervals = List<Text>()
-  @add_intervals("0.", edit intervals)
+  var intervals = List<Text>(), digits = "0."
+  @add_intervals(edit digits, edit intervals)
   intervals
 }
 
-fn Slice.add_intervals(self, digits: Str, edit intervals: List<Text>) {
+fn Slice.add_intervals(self, edit digits: Text, edit intervals: List<Text>) {
   match self {
     :empty => {}
     :whole => intervals.push("{digits}*")
     :halves(left, right) => {
-      left.add_intervals("{digits}0", edit intervals)
-      right.add_intervals("{digits}1", edit intervals)
+      digits.push('0')
+      left.add_intervals(edit digits, edit intervals)
+      _ = digits.pop()
+      digits.push('1')
+      right.add_intervals(edit digits, edit intervals)
+      _ = digits.pop()
     }
   }
 }

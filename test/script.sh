@@ -59,3 +59,15 @@ tail -n 1 out | grep -q '^Lost edits: d'
 awk 'BEGIN { print "clone 0 a"; for (i = 1; i < 99999; i++) print "set a s" i " v"; print "destroy a" }' > script
 run
 [ "$(tail -n 1 out | tr ' ' '\n' | grep -c '^a#')" = 99998 ]
+
+# Each device is a clone of the one before, so the last slices have 2,000 digits.
+awk 'BEGIN {
+  print "clone 0 d1"
+  for (i = 1; i < 2020; i++) {
+    if (i < 2000) print "set d" i " k v\nclone d" i " d" i + 1
+    if (i > 19) print "retire d" i - 19
+  }
+  print "show 0"
+}' > script
+run
+[ "$(tail -n 4 out | head -n 2)" = "$(printf '0 has 0.*, and a clock of 1 counter\n  k: v (d1999#1)')" ]
