@@ -4,7 +4,7 @@ A device lab clones and discards hundreds of emulators that all edit shared sett
 tree clocks, each clone takes part of its parent's slice of the number line, records its edits
 there, and returns the slice when it retires, so nobody keeps a counter for every past device. This
 program has the rules that each device follows, and a command that simulates a lab with crashes and
-an unreliable network.
+an unreliable network, at random or from a script.
 
 ## Running it
 
@@ -13,6 +13,7 @@ an unreliable network.
     tmp/main --clones 5000 --crash-every 0    # clocks don't grow with the number of past devices
     tmp/main --loss 60 --patience 5           # many handovers are lost
     tmp/main --clones 3 --trace               # every event
+    tmp/main --script < incident.txt          # follow a script
     tmp/main --help
 
 The same options and `--seed` give the same run. The report has:
@@ -24,8 +25,46 @@ The same options and `--seed` give the same run. The report has:
   begin 0.01 in binary, from a quarter up to a half. Each one makes later clocks larger for good, by
   about 8 counters at the defaults.
 
-The default run takes under a second, and 500 clones with 300 devices at a time take about 4. Each
+The default run takes under a second, and 500 clones with 300 devices at a time take about 3. Each
 message carries its sender's clock and all of its settings, and takes time in proportion to them.
+
+## Scripts
+
+`--script` reads commands from standard input, one to a line, and takes no other option. Blank lines
+and those that begin with `#` are skipped. Device `0` starts with the whole line. There are no
+rounds, so nothing times out, or is resent or acknowledged.
+
+| Command | What it does |
+|-|-|
+| `clone A B` | A makes a clone with the new name B, and sends it part of its slice |
+| `gossip A B` | A tells B all that it has seen |
+| `retire A` | A finds an heir, the two share all that they've seen, and A sends its slice and is gone |
+| `deliver LABEL` | delivers a message that was held back |
+| `set A SETTING VALUE` | makes an edit. A's edits are named `A#1`, `A#2` and so on |
+| `crash A`, `restart A` | A receives nothing in between |
+| `destroy A` | A is gone, and its slice is stranded |
+| `compare X Y` | says whether edit X is before, after, concurrent with or the same as edit Y |
+| `show A` | prints A's slice, the size of its clock, and its settings with all their rivals |
+
+The first three each send a message, which arrives at once unless the line ends with `as LABEL`. Then
+it arrives at each `deliver LABEL`, or never. After the last line come the stranded slices, and the
+edits that no remaining device has seen. The first bad line stops the script with `line N:` and the
+reason, and exit code 2.
+
+    clone 0 a               0 makes clone a, and sends it 0.1*
+                            a accepts 0.1*
+    set a retries 3         a#1 sets retries to 3
+    gossip a 0 as slow      a gossips to 0
+    set a retries 5         a#2 sets retries to 5
+    destroy a               a is destroyed
+    deliver slow            0 hears from a
+                            Stranded: 0.1*, as a was destroyed
+                            Lost edits: a#2
+
+A script of 100,000 lines with 20 devices at a time takes about 2 seconds, or 3 with 1,000 settings,
+or 8 if it strands a slice every fifty lines. Two extremes are slower. With 28,000 different
+settings it takes a minute. And a slice has a digit for each time that it's been halved, so a chain
+of 5,000 clones, each from the one before, prints 50 MB and takes 35 seconds.
 
 ## How a handover works
 
@@ -37,12 +76,14 @@ which only ever changes hands along with a clock, so a later holder recognizes t
 
 In src/, `slice` and `clock` are the trees, `replica` is a device's settings, and `device` is the
 protocol. `fleet` holds all the devices and messages, and states the main rules. `ledger` and
-`history` prove them. `network`, `lab`, `tally` and `report` are the simulation.
+`history` prove them. `network`, `lab`, `tally` and `report` are the random simulation, and
+`command` and `script` read and follow a script.
 
 ## What's proved
 
-These hold for any number of devices, however messages are lost, delayed, repeated or misdelivered.
-They assume that a device which restarts has its latest state, and that no message is forged.
+These hold for every random run and every script, with any number of devices, however messages are
+lost, delayed, repeated or misdelivered. They assume that a device which restarts has its latest
+state, and that no message is forged.
 
 - No two devices ever own overlapping slices.
 - One edit's clock is before another's exactly when the second edit had seen the first, on the same
@@ -55,6 +96,10 @@ They assume that a device which restarts has its latest state, and that no messa
 - Every point of the line is with a device, with a destroyed device, or in a handover that hasn't
   been accepted. Such a handover is accepted if it reaches its address, unless that device has
   retired.
+- A script's `compare` answers for any two edits made so far, even lost ones, and its answer is what
+  really happened.
+- The edits that a script finds to be lost are exactly those that no remaining device has seen,
+  oldest first.
 
 The true history is kept in the proof, beside the fleet, and follows the messages without looking
 at a clock. Its rules are the short functions at the top of `history`.
@@ -69,15 +114,18 @@ These are proved of single operations:
 
 ## What's only tested
 
-- If no message is lost and no device crashes, every slice comes back, whatever the patience.
-  Nothing is proved about clock sizes while slices are out, or about a retiring device finding an
-  heir.
+- If a random run loses no message and no device crashes, every slice comes back, whatever the
+  patience. Nothing is proved about clock sizes while slices are out, or about a retiring device
+  finding an heir.
 - That the lab looks for conflicts at every turn, and that each reaches the trace and the report.
 - Where the periods begin and end, and the text of the report. Its conflicts, final values and
   stranded slices are worked out again from the events of random runs. The printed averages, largest
   sizes and message counts are checked in one whole report.
 - That the stranded slices are just what device 0 lacks.
 - The simulation's faults and timings.
-- That the time for a message grows no faster than the lab does.
+- How a script's lines are read and refused, how its edits are named, who gets each message, its
+  list of stranded slices, and all the text that it prints. Random scripts are checked against a
+  model that has no clocks. The clock sizes that `show` prints are only checked in examples.
+- That the time for a message grows no faster than the lab does, and that long scripts take seconds.
 
 Overflow of a count and the depth of a tree are checked at run time.
