@@ -57,7 +57,8 @@ None.
 ### In a script
 
 - `--script` with any other option exits with 2, even if that's `--help` or has its default value.
-- There are no rounds. Nothing times out, or is resent or acknowledged, and an heir may retire at once.
+- There are no rounds. Nothing times out, or is resent or acknowledged, and an heir may retire
+  straight away.
 - A retiring device passes over devices that are down. It and its heir share all that they've seen,
   even if the return never arrives. The return goes to whoever holds the heir's first point when it
   does arrive.

@@ -46,10 +46,10 @@ rounds, so nothing times out, or is resent or acknowledged.
 | `compare X Y` | says whether edit X is before, after, concurrent with or the same as edit Y |
 | `show A` | prints A's slice, the size of its clock, and its settings with all their rivals |
 
-The first three each send a message, which arrives at once unless the line ends with `as LABEL`. Then
-it arrives at each `deliver LABEL`, or never. After the last line come the stranded slices, and the
-edits that no remaining device has seen. The first bad line stops the script with `line N:` and the
-reason, and exit code 2.
+The first three each send a message, which arrives at once unless the line ends with `as LABEL`.
+Then it arrives at each `deliver LABEL`, or never. After the last line come the stranded slices, and
+the edits that no remaining device has seen. The first bad line stops the script with `line N:` and
+the reason, and exit code 2.
 
     clone 0 a               0 makes clone a, and sends it 0.1*
                             a accepts 0.1*
