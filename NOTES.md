@@ -2,7 +2,11 @@
 
 ## Open questions about the spec
 
-None.
+- **Is it right to refuse a `reclaim` while the slice has an edit that device 0 hasn't seen?** The
+  ticket doesn't list that refusal, but rules 2, 4, 8 and 9 need it. Counting on in the slice, or
+  going down to one counter, would make device 0 seem to have seen the edit. If another device or a
+  held message has the edit, the script can pass it to device 0 first. If it's lost for good, so is
+  the slice. To get that back too, the owner would have to give up those rules for lost edits.
 
 ## Rules that must always hold
 
@@ -12,7 +16,7 @@ None.
 4. An edit is only replaced by an edit to the same setting that had seen it. Edits that hadn't
    seen each other are all kept, and shown as a conflict.
 5. Devices that come and go leave nothing behind: once every slice is back, the clock is one counter.
-6. Every part of the number line is either held by a device or reported as stranded.
+6. Every part of the number line is either held by a device or reported as stranded, and never both.
 7. If a random run loses no message and no device crashes, every slice comes back, whatever the
    patience.
 8. A script's `compare` gives the true history, even for lost edits.
@@ -27,7 +31,8 @@ None.
   for that, it goes to the holder of a lower point, who needn't be an ancestor, and in the end to
   device 0.
 - A clone can't edit or be cloned until its slice arrives.
-- A stranded slice is never recovered, so each adds to every clock for good.
+- A stranded slice adds to every clock for good, unless a script reclaims it. One whose handover was
+  never accepted can't be reclaimed.
 - Nothing limits how often a slice is halved. Each lost handover halves the parent's again, so time,
   memory and output grow with the square of the number that are lost in a row.
 - A device that crashes either comes back with its latest state, or never comes back. Restoring an
@@ -64,6 +69,14 @@ None.
   does arrive.
 - A clone that has no slice yet can still gossip, hear gossip, crash and be destroyed.
 - What only an undelivered message has seen is lost.
+- For `reclaim`, an edit is in just one slice. It's recorded at the first point of one of the
+  intervals that its device had then, and goes wherever that point goes. So it may have been made by
+  an earlier holder, and it counts even if it has been replaced. The refusal names the newest.
+- Device 0 sees no edit by reclaiming a slice. Edits that the destroyed device had seen, and that
+  are recorded elsewhere, don't stop the `reclaim`.
+- A return that a destroyed device had accepted is a repeat to whoever holds its address later. To
+  know that, they keep that device's last clock beside their own, until their own has caught up when
+  a slice arrives. `show` doesn't count it.
 - Any word can be a name, even `as`. A label may be the same word as a device's name.
 - Only spaces and tabs separate words, and a line ends with LF or CR LF. A line that isn't UTF-8 is
   malformed, unless it's a comment.
