@@ -125,6 +125,20 @@ fn TreeClock.raised_to(self, other: TreeClock) -> TreeClock? {
   from_halves(left else @left(), right else @right())
 }
 
+// Merges with `other` in the slice, and keeps this clock's counts everywhere else.
+pub fn TreeClock.merge_within(self, other: TreeClock, slice: Slice) -> TreeClock {
+  claim is_raised_within(result, self, slice) and not is_ahead(other, result, slice)
+
+  match slice {
+    :empty => self
+    :whole => @merge(other)
+    :halves(left, right) => from_halves(
+      @left().merge_within(other.left(), left),
+      @right().merge_within(other.right(), right),
+    )
+  }
+}
+
 // Returns the count at the point that has these digits.
 pub fn TreeClock.count(self, digits: [u8]) -> Int {
   claim result == count_at(self, point_at(digits))

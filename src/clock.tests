@@ -32,6 +32,11 @@ test "a clock's size is its number of counts" {
 const left_half: Slice = :halves(:whole, :empty)
 const last_quarter: Slice = :halves(:empty, :halves(:empty, :whole))
 
+test "a merge within a slice takes in nothing from outside it" {
+  expect clock_of([1, 4, 0, 0]).merge_within(clock_of([3]), left_half) == clock_of([3, 4, 0, 0])
+  expect clock_of([1, 1, 2, 0]).merge_within(clock_of([5, 2]), last_quarter) == clock_of([1, 2])
+}
+
 test "an event raises only its owner's slice" {
   expect clock_of([0]).advance(left_half) == clock_of([1, 0])
   expect clock_of([4]).advance(last_quarter) == clock_of([4, 4, 4, 5])

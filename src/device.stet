@@ -284,6 +284,22 @@ fn Device.return_slice(edit self, heir: Point) -> Handover {
   handover
 }
 
+// What a lab keeps of a device that it destroys, so that the slice can be reclaimed.
+pub data Remains { slice: Slice, clock: TreeClock }
+
+pub fn Device.remains(self) -> Remains { Remains { slice: @slice, clock: @replica.clock } }
+
+// Takes over a destroyed device's slice. This device must have seen each edit whose mark is in that
+// slice, since it will seem to have. It takes no counts from outside the slice, so it needn't have
+// seen the other edits that the destroyed device had.
+pub fn Device.reclaim(edit self, remains: Remains) {
+  require @phase is :active
+  proved require is_tidy(remains.slice)
+
+  @slice = @slice.union(remains.slice)
+  @replica.catch_up(remains.clock, remains.slice, @slice)
+}
+
 fn Device.message(self, take body: Body) -> Message {
   proved require if body is :handover(handover) { is_at_most(handover.clock, @replica.clock) }
 

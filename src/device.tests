@@ -198,3 +198,35 @@ test "a retiring device asks each candidate for its patience, and the last one f
 
   expect grandchild.slice.intervals() == ["0.111*"]
 }
+
+test "a reclaimed slice makes the line whole, and the clock one counter" {
+  var first = Device.first(0, timing)
+  var child = first.running_child(1)
+  _ = first.set("locale", "fr")
+  _ = first.set("theme", "dark")
+  edits = first.replica.edits
+  first.reclaim(child.remains())
+  expect first.slice == :whole and first.replica.clock.counters() == 1
+  expect first.replica.edits == edits
+}
+
+test "a device that reclaims a slice can still be told of the edits that it had missed" {
+  var first = Device.first(0, timing)
+  var parent = first.running_child(1)
+  _ = parent.set("locale", "de")
+  first.reclaim(parent.running_child(2).remains())
+  expect first.replica.values().is_empty()
+
+  _ = first.set("locale", "fr")
+  _ = first.receive(parent.next_message())
+  expect first.replica.values().get("locale") == ["de", "fr"]
+}
+
+test "a device that reclaims a slice counts on from events that it never heard of" {
+  var first = Device.first(0, timing)
+  var child = first.child(1)
+  _ = child.receive(first.next_message())
+  first.reclaim(child.remains())
+  made = first.set("locale", "fr") else panic("the first device has a slice")
+  expect not child.replica.has_reached(made.mark)
+}

@@ -95,6 +95,19 @@ pub fn Replica.record_receipt(edit self, received: Slice, owned: Slice) {
   @clock = advanced.simplify(owned)
 }
 
+// Catches up with a destroyed device's last clock in the slice that's reclaimed from it, so that no
+// count is used twice, and then simplifies the clock over all that's now owned.
+pub fn Replica.catch_up(edit self, last_clock: TreeClock, reclaimed: Slice, owned: Slice) {
+  proved require every point: Point {
+    if has_point(reclaimed, point) { has_point(owned, point) }
+  }
+
+  claim is_raised_within(@clock, old @clock, owned) and not is_ahead(last_clock, @clock, reclaimed)
+  claim @edits == old @edits
+
+  @clock = @clock.merge_within(last_clock, reclaimed).simplify(owned)
+}
+
 // A replica that has seen an edit and doesn't hold it has seen it replaced.
 pub spec fn has_dropped(replica: Replica, made: Edit) -> Bool {
   reaches(replica.clock, made.mark) and not any held in replica.edits { is_same_edit(held, made) }
