@@ -4,6 +4,9 @@
 // A device keeps no list of other devices, or of the handovers that it has accepted. It gives a
 // slice up before it sends it, and whoever accepts a slice records an event in it. That event is
 // the receipt: a clock that has it shows that the handover is spent, and so does every later clock.
+//
+// Whoever reclaims a destroyed device's slice needs that device's receipts too. Merging its clock
+// would claim to have seen its edits, so that clock is kept apart, and goes on with each handover.
 import ./clock { TreeClock, is_ahead, is_at_most, is_maximum, is_raised_within }
 import ./point { Point }
 import ./replica { Edit, Replica, is_merge }
@@ -23,11 +26,12 @@ pub data Timing { patience: Patience, round_trip: Size }
 // A clock goes along with each slice, so a holder knows what the earlier holders accepted.
 pub type Address = device(Name) | holder(Point)
 
-// A slice on its way to a new owner, with the old owner's clock when it gave the slice up.
+// A slice on its way to a new owner, with the old owner's clock and receipts when it gave it up.
 pub type Handover {
   pub readonly to: Address,
   pub readonly slice: Slice,
   pub readonly clock: TreeClock,
+  pub readonly receipts: TreeClock,
 }
   claim is_tidy(@slice) and @slice is not :empty
 
@@ -66,12 +70,15 @@ pub data Search { heir: Point, rounds_left: Int }
 
 pub data Sending { handover: Handover, rounds_left: Int }
 
+pub const no_receipts: TreeClock = :flat(0)
+
 pub type Device {
   pub readonly name: Name,
   pub readonly phase: Phase,
   pub readonly slice: Slice,
   pub readonly replica: Replica,
   pub readonly outbox: List<Sending>,
+  pub readonly receipts: TreeClock = no_receipts,  // those of destroyed devices
   home: Point?,  // the first point of its parent's slice, or none if it has no parent
   timing: Timing,
   rounds_promised: Size = 0,  // how long it stays for a slice that it has offered to take
@@ -113,7 +120,13 @@ pub fn Device.clone(edit self, name: Name) -> Cloning? {
 
   if @phase is not :active { return none }
   (kept, given) = @slice.split()
-  handover = Handover { to: :device(name), slice: given, clock: @replica.clock }
+  handover = Handover {
+    to: :device(name),
+    slice: given,
+    clock: @replica.clock,
+    receipts: @receipts,
+  }
+
   @slice = kept
   @outbox.push(Sending { handover, rounds_left: @timing.patience })
   child = Device {
@@ -257,11 +270,21 @@ fn Handover.is_spent(self, clock: TreeClock) -> Bool { clock.is_ahead_of(@clock,
 fn Device.accept(edit self, handover: Handover) -> Outcome {
   proved require @phase is not :retired
 
-  if handover.is_spent(@replica.clock) { return :repeated(handover) }
+  if handover.is_spent(@replica.clock) or handover.is_spent(@receipts) {
+    return :repeated(handover)
+  }
+
   @slice = @slice.union(handover.slice)
   if @phase is :waiting { @phase = :active }
   @replica.record_receipt(handover.slice, @slice)
+  @keep_receipts(handover.receipts)
   :accepted(handover)
+}
+
+// They're dropped once this device's own clock shows all that they do.
+fn Device.keep_receipts(edit self, more: TreeClock) {
+  all = @receipts.merge(more)
+  @receipts = if all.is_covered_by(@replica.clock) { no_receipts } else { all }
 }
 
 // A return that arrives while its address is changing hands finds nobody, and may not be sent
@@ -277,7 +300,13 @@ fn Device.offer_to_inherit(edit self, leaver: Name) -> Message {
 fn Device.return_slice(edit self, heir: Point) -> Handover {
   proved require @phase is :leaving(_)
 
-  handover = Handover { to: :holder(heir), slice: @slice, clock: @replica.clock }
+  handover = Handover {
+    to: :holder(heir),
+    slice: @slice,
+    clock: @replica.clock,
+    receipts: @receipts,
+  }
+
   @slice = :empty
   @phase = :retired
   @outbox.push(Sending { handover, rounds_left: @timing.patience })
@@ -285,9 +314,11 @@ fn Device.return_slice(edit self, heir: Point) -> Handover {
 }
 
 // What a lab keeps of a device that it destroys, so that the slice can be reclaimed.
-pub data Remains { slice: Slice, clock: TreeClock }
+pub data Remains { slice: Slice, clock: TreeClock, receipts: TreeClock }
 
-pub fn Device.remains(self) -> Remains { Remains { slice: @slice, clock: @replica.clock } }
+pub fn Device.remains(self) -> Remains {
+  Remains { slice: @slice, clock: @replica.clock, receipts: @receipts }
+}
 
 // Takes over a destroyed device's slice. This device must have seen each edit whose mark is in that
 // slice, since it will seem to have. It takes no counts from outside the slice, so it needn't have
@@ -298,6 +329,7 @@ pub fn Device.reclaim(edit self, remains: Remains) {
 
   @slice = @slice.union(remains.slice)
   @replica.catch_up(remains.clock, remains.slice, @slice)
+  @keep_receipts(remains.clock.merge(remains.receipts))
 }
 
 fn Device.message(self, take body: Body) -> Message {

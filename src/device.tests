@@ -230,3 +230,24 @@ test "a device that reclaims a slice counts on from events that it never heard o
   made = first.set("locale", "fr") else panic("the first device has a slice")
   expect not child.replica.has_reached(made.mark)
 }
+
+test "a return that a destroyed device had accepted is a repeat to each later holder" {
+  var first = Device.first(0, timing)
+  var parent = first.running_child(1)
+  var child = parent.running_child(2)
+  returning = child.leave_to(edit parent)
+  expect parent.receive(returning).outcome is :accepted(_)
+  var owner = parent.running_child(3)
+  first.reclaim(parent.remains())
+  expect first.receive(returning).outcome is :repeated(_)
+
+  var next = first.running_child(4)
+  expect next.slice.intervals() == ["0.10*"] and owner.slice.intervals() == ["0.11*"]
+  expect next.receive(returning).outcome is :repeated(_)
+
+  // Once every slice is back, the device's own clock is enough.
+  _ = first.receive(next.leave_to(edit first))
+  _ = first.receive(owner.leave_to(edit first))
+  expect first.slice == :whole and first.receipts == no_receipts
+  expect first.receive(returning).outcome is :repeated(_)
+}
