@@ -1,14 +1,14 @@
 // All the devices, and the messages that they've sent. The caller chooses what happens next, so it
 // can lose, delay, repeat or misdeliver any message, and leave any device silent for any time.
 import ./clock { is_at_most }
-import ./device { Device, Handover, Message, Name, Outcome, Timing }
+import ./device { Device, Handover, Message, Name, Outcome, Remains, Timing }
 import ./history {
   History, accounts_for, are_in_order, are_sound, is_exact, is_true_order, supersedes,
 }
 import ./ledger { Ledger }
-import ./point { Point }
+import ./point { Point, point_at }
 import ./replica { Edit }
-import ./slice { are_apart, has_point }
+import ./slice { Slice, are_apart, has_point }
 
 pub type MessageId = Int
 
@@ -17,6 +17,8 @@ pub const first_name: Name = 0
 pub type Fleet {
   pub readonly devices: Map<Name, Device>,
   pub readonly mail: Map<MessageId, Message>,
+  // of the destroyed devices whose slices can be reclaimed
+  pub readonly remains: Map<Name, Remains>,
   pub readonly next_name: Name,
   next_message: MessageId,
   ledger: ProofOnly<Ledger>,
@@ -124,6 +126,7 @@ pub fn Fleet.new(timing: Timing) -> Fleet {
   Fleet {
     devices,
     mail: Map(),
+    remains: Map(),
     next_name: first_name + 1,
     next_message: 0,
     ledger: proof_only(ledger.first_ledger()),
@@ -279,6 +282,32 @@ pub fn Fleet.deliver(edit self, id: MessageId, name: Name) -> Delivery {
 
 // Destroys a device, along with any slice that it still has.
 pub fn Fleet.discard(edit self, name: Name) { _ = @devices.swap_remove(name) }
+
+// Discards a device, but keeps what it takes to reclaim its slice, if it has one.
+pub fn Fleet.destroy(edit self, name: Name) {
+  require @devices.has(name)
+
+  if @devices[name].slice is not :empty { @remains[name] = @devices[name].remains() }
+  @discard(name)
+}
+
+// Whether the first device has really seen each edit whose mark is in the slice.
+pub spec fn Fleet.is_caught_up(self, slice: Slice) -> Bool {
+  every number, past in @history.edits {
+    if has_point(slice, point_at(past.made.mark.digits)) {
+      @history.seen_by_device[first_name].has(number)
+    }
+  }
+}
+
+// Gives a destroyed device's slice to the first device, which sees no edit by that.
+pub fn Fleet.reclaim(edit self, name: Name) {
+  require @remains.has(name) and @devices.has(first_name)
+  proved require @is_caught_up(@remains[name].slice)
+
+  @devices[first_name].reclaim(@remains[name])
+  _ = @remains.swap_remove(name)
+}
 
 // Frees a message that won't be delivered again.
 pub fn Fleet.forget(edit self, id: MessageId) { _ = @mail.swap_remove(id) }

@@ -2,7 +2,6 @@
 // each device, message and edit had seen.
 import random
 import ./clock { Order }
-import ./slice { Slice }
 
 type Seen = Set<Int>
 data ModelEdit { made: Edit, seen: Seen }
@@ -17,6 +16,7 @@ type Trial {
   unowned: List<Slice> = [],  // on the way to a device, or destroyed with one
   returns: Int = 0,
   repeats: Int = 0,
+  reclaims: Int = 0,
 }
 
 fn Trial.step(edit self) {
@@ -29,6 +29,7 @@ fn Trial.step(edit self) {
     52..=74 => if @rng.choice(copy @handovers) is some(id) { @deliver_to_address(id) }
     75..=89 => if @rng.choice(@fleet.mail.keys()) is some(id) { @deliver(id, name) }
     90 => @discard(name)
+    91..=93 => if @rng.choice(@fleet.remains.keys()) is some(gone) { @reclaim(gone) }
     else => if @fleet.devices[name].is_finished() { @discard(name) }
   }
 }
@@ -55,7 +56,29 @@ fn Trial.set(edit self, name: Name) {
 fn Trial.discard(edit self, name: Name) {
   if name == first_name { return }
   @unowned.push(@fleet.devices[name].slice)
-  @fleet.discard(name)
+  @fleet.destroy(name)
+}
+
+fn point_of(digits: [u8]) -> Point {
+  var point = Point.start
+  for digit in digits {
+    point = if digit == 1 { :right(point) } else { :left(point) }
+  }
+
+  point
+}
+
+fn Trial.reclaim(edit self, name: Name) {
+  slice = @fleet.remains[name].slice
+  for number, past in @edits {
+    is_in_slice = slice.has(point_of(past.made.mark.digits))
+    if is_in_slice and not @seen_by_device[first_name].has(number) { return }
+  }
+
+  @fleet.reclaim(name)
+  @unowned.remove(@unowned.find(slice) else panic("this slice wasn't stranded"))
+  @reclaims += 1
+  @check_settings(first_name)
 }
 
 // Most messages arrive at once, so that the devices get somewhere. Any may turn up later.
@@ -136,8 +159,8 @@ test "devices agree with a model of who saw what, and share out the line exactly
   _ = run_trial(seed, 250)
 }
 
-test "a long trial has many returns and repeats" {
+test "a long trial has many returns and repeats, and some reclaims" {
   set_time_limit(120s)
   trial = run_trial(1, 1000)
-  expect trial.returns >= 10 and trial.repeats >= 10
+  expect trial.returns >= 10 and trial.repeats >= 10 and trial.reclaims >= 3
 }
