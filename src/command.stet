@@ -10,6 +10,7 @@ pub type Command =
   | crash(device: Str)
   | restart(device: Str)
   | destroy(device: Str)
+  | reclaim(device: Str)
   | compare(first: Str, second: Str)
   | show(device: Str)
 
@@ -36,6 +37,7 @@ pub fn parse(line: [u8]) -> Command? {
     ["crash", device] => :crash(device)
     ["restart", device] => :restart(device)
     ["destroy", device] => :destroy(device)
+    ["reclaim", device] => :reclaim(device)
     ["compare", first, second] => :compare(first, second)
     ["show", device] => :show(device)
     else => fail BadLine { reason: advice(words[0]) }
@@ -48,6 +50,7 @@ table advice(verb: Str) -> Text {
   "retire"                                    => "expected `retire A`, with or without `as LABEL`"
   "deliver"                                   => "expected `deliver LABEL`"
   "set"                                       => "expected `set A SETTING VALUE`"
+  "reclaim"                                   => "expected `reclaim B`"
   "compare"                                   => "expected `compare X Y`"
   "crash" or "restart" or "destroy" or "show" => "expected `{verb} A`"
   else                                        => "there's no command {verb}"

@@ -7,6 +7,7 @@ test "each command" {
   expect parse("crash a") == :crash("a")
   expect parse("restart a") == :restart("a")
   expect parse("destroy a") == :destroy("a")
+  expect parse("reclaim a") == :reclaim("a")
   expect parse("compare a#1 b#2") == :compare("a#1", "b#2")
   expect parse("show a") == :show("a")
 }
@@ -38,6 +39,7 @@ test "a malformed line is refused" {
     "clone a", "clone a b c", "clone a b as", "clone a b at c", "clone a b as c d", "gossip a",
     "gossip a as b", "retire", "retire a as", "deliver", "deliver a as b", "set a b",
     "set a b c as d", "crash", "restart a b", "destroy a as b", "compare a#1", "show 0 # why",
+    "reclaim", "reclaim a b", "reclaim a as b",
   ] {
     expect parse(line) fails BadLine { .. }
   }

@@ -416,3 +416,206 @@ test "a script can't retire a device that finds no heir" with scenarios {
     """
   check_script(input, output, "line 3: a finds no heir\n")
 }
+
+test "a script reclaims a destroyed device's slice" with scenarios {
+  input = """
+    clone 0 a
+    destroy a
+    reclaim a
+    show 0
+
+    """
+  output = """
+    0 makes clone a, and sends it 0.1*
+    a accepts 0.1*
+    a is destroyed
+    0 reclaims 0.1* from a
+    0 has 0.*, and a clock of 1 counter
+    Stranded: none
+    Lost edits: none
+
+    """
+  check_script(input, output)
+}
+
+test "a reclaimed slice goes to a new clone, whose edit settles a conflict" with scenarios {
+  input = """
+    clone 0 a
+    set a theme dark
+    set 0 theme light
+    gossip a 0
+    crash a
+    destroy a
+    reclaim a
+    show 0
+    clone 0 b
+    set b theme blue
+    compare a#1 0#1
+    compare a#1 b#1
+    retire b
+    show 0
+
+    """
+  output = """
+    0 makes clone a, and sends it 0.1*
+    a accepts 0.1*
+    a#1 sets theme to dark
+    0#1 sets theme to light
+    a gossips to 0
+    0 hears from a
+    a crashes
+    a is destroyed
+    0 reclaims 0.1* from a
+    0 has 0.*, and a clock of 1 counter
+      theme: dark (a#1) or light (0#1)
+    0 makes clone b, and sends it 0.1*
+    b accepts 0.1*
+    b#1 sets theme to blue
+    a#1 is concurrent with 0#1
+    a#1 is before b#1
+    b retires, and sends 0.1* to 0
+    0 accepts 0.1*
+    0 has 0.*, and a clock of 1 counter
+      theme: blue (b#1)
+    Stranded: none
+    Lost edits: none
+
+    """
+  check_script(input, output)
+}
+
+test "a script reclaims only the slice that it names" with scenarios {
+  input = """
+    clone 0 a
+    clone 0 b
+    clone 0 c as never
+    set b retries 3
+    destroy a
+    destroy b
+    destroy c
+    reclaim a
+
+    """
+  output = """
+    0 makes clone a, and sends it 0.1*
+    a accepts 0.1*
+    0 makes clone b, and sends it 0.01*
+    b accepts 0.01*
+    0 makes clone c, and sends it 0.001*
+    b#1 sets retries to 3
+    a is destroyed
+    b is destroyed
+    c is destroyed
+    0 reclaims 0.1* from a
+    Stranded: 0.001*, as a handover from 0 was lost
+    Stranded: 0.01*, as b was destroyed
+    Lost edits: b#1
+
+    """
+  check_script(input, output)
+}
+
+test "a return that's addressed to a reclaimed slice reaches device 0" with scenarios {
+  input = """
+    clone 0 a
+    clone a b
+    set b api v2
+    retire b as late
+    gossip a 0
+    destroy a
+    deliver late
+    reclaim a
+    deliver late
+    deliver late
+    show 0
+
+    """
+  output = """
+    0 makes clone a, and sends it 0.1*
+    a accepts 0.1*
+    a makes clone b, and sends it 0.11*
+    b accepts 0.11*
+    b#1 sets api to v2
+    b retires, and sends 0.11* to a
+    a gossips to 0
+    0 hears from a
+    a is destroyed
+    nobody receives it
+    0 reclaims 0.10* from a
+    0 accepts 0.11*
+    0 ignores a repeated handover of 0.11*
+    0 has 0.*, and a clock of 1 counter
+      api: v2 (b#1)
+    Stranded: none
+    Lost edits: none
+
+    """
+  check_script(input, output)
+}
+
+test "a script can't reclaim from a device that's down" with scenarios {
+  input = """
+    clone 0 a
+    crash a
+    reclaim a
+
+    """
+  output = """
+    0 makes clone a, and sends it 0.1*
+    a accepts 0.1*
+    a crashes
+
+    """
+  check_script(input, output, "line 3: a is down\n")
+}
+
+test "a script can't reclaim a slice twice" with scenarios {
+  input = """
+    clone 0 a
+    destroy a
+    reclaim a
+    reclaim a
+
+    """
+  output = """
+    0 makes clone a, and sends it 0.1*
+    a accepts 0.1*
+    a is destroyed
+    0 reclaims 0.1* from a
+
+    """
+  check_script(input, output, "line 4: a's slice has been reclaimed\n")
+}
+
+test "a script can't reclaim a handover that was never accepted" with scenarios {
+  input = """
+    clone 0 a as held
+    destroy a
+    reclaim a
+
+    """
+  output = """
+    0 makes clone a, and sends it 0.1*
+    a is destroyed
+
+    """
+  check_script(input, output, "line 3: a had no slice\n")
+}
+
+test "a script can't reclaim while device 0 is down" with scenarios {
+  input = """
+    clone 0 a
+    destroy a
+    crash 0
+    reclaim a
+
+    """
+  output = """
+    0 makes clone a, and sends it 0.1*
+    a accepts 0.1*
+    a is destroyed
+    0 crashes
+
+    """
+  check_script(input, output, "line 4: 0 is down\n")
+}

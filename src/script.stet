@@ -5,14 +5,18 @@ import ./clock { Order }
 import ./device { Address, Name, Timing }
 import ./fleet { Fleet, MessageId, first_name }
 import ./history { is_true_order }
+import ./point { Digits }
 import ./replica { Edit, Mark }
 import ./report { intervals }
+import ./slice { Slice }
 
 // A device tries everything once, and an heir doesn't stay for its slice.
 const timing = Timing { patience: 1, round_trip: 0 }
 
-// `word` is the script's name for the device.
-data Emulator { word: Text, edits_made: Int = 0, is_down: Bool = false }
+type Fate = retired | destroyed | reclaimed
+
+// `word` is the script's name for the device. It has no fate until it's gone.
+data Emulator { word: Text, edits_made: Int = 0, is_down: Bool = false, fate: Fate? = none }
 
 data Envelope { id: MessageId, to: Address }
 
@@ -28,6 +32,7 @@ pub type Script {
   edits: List<NamedEdit>,  // oldest first
   edits_by_name: Map<Text, Int>,
   edits_by_mark: Map<Mark, Int>,
+  newest_edits: Map<Frozen<Digits>, Int>,  // by the point of their mark
   // The slices that no device has, as they're written. A handover is here until it's accepted.
   stranded: Map<Text, Cause>,
   output: List<Text>,
@@ -50,6 +55,7 @@ pub fn Script.new() -> Script {
     edits: [],
     edits_by_name: Map(),
     edits_by_mark: Map(),
+    newest_edits: Map(),
     stranded: Map(),
     output: [],
   }
@@ -71,6 +77,7 @@ fn Script.carry_out(edit self, next: Command) {
     :crash(word) => @crash(word)
     :restart(word) => @restart(word)
     :destroy(word) => @destroy(word)
+    :reclaim(word) => @reclaim(word)
     :compare(first, second) =>
       @output.push("{first} is {relation(@compare(first, second))} {second}")
     :show(word) => @show(word)
@@ -79,9 +86,13 @@ fn Script.carry_out(edit self, next: Command) {
 
 fn bad(take reason: Text) -> BadLine { BadLine { reason } }
 
+fn Script.find_name(self, word: Str) -> Name {
+  @names.get(word) else fail bad("there's no device {word}")
+}
+
 // Returns a device that's still there.
 fn Script.find(self, word: Str) -> Name {
-  name = @names.get(word) else fail bad("there's no device {word}")
+  name = @find_name(word)
   if not @fleet.devices.has(name) { fail bad("{word} is gone") }
   name
 }
@@ -130,6 +141,7 @@ fn Script.retire(edit self, word: Str, label: Str?) {
   @output.push("{word} retires, and sends {slice} to {@emulators[heir].word}")
   @send(name, handover.to, label)
   @fleet.discard(name)
+  @emulators[name].fate = :retired
 }
 
 // Lets a leaving device ask each candidate, down to the holder of 0. Returns the first who answers,
@@ -202,6 +214,7 @@ fn Script.set(edit self, word: Str, setting: Str, value: Str) {
   @output.push("{edit_name} sets {setting} to {value}")
   @edits_by_name[edit_name] = @edits.size
   @edits_by_mark[made.mark] = @edits.size
+  @newest_edits[made.mark.digits] = @edits.size
   @edits.push(NamedEdit { name: edit_name, made })
 }
 
@@ -223,8 +236,45 @@ fn Script.destroy(edit self, word: Str) {
   if name == first_name { fail bad("device {word} can't be destroyed") }
   slice = @fleet.devices[name].slice
   if slice is not :empty { @stranded[intervals(slice)] = :destroyed(name) }
-  @fleet.discard(name)
+  @fleet.destroy(name)
+  @emulators[name].fate = :destroyed
   @output.push("{word} is destroyed")
+}
+
+fn Script.reclaim(edit self, word: Str) {
+  name = @find_name(word)
+  remains = @fleet.remains.get(name) else fail bad(@emulators[name].why_no_remains())
+  _ = @find_running("0")
+  slice = intervals(remains.slice)
+  if @missed_edit(remains.slice) is some(number) {
+    fail bad("0 hasn't seen {@edits[number].name}, which is recorded in {word}'s slice")
+  }
+
+  @fleet.reclaim(name)
+  @emulators[name].fate = :reclaimed
+  _ = @stranded.swap_remove(slice) else panic("a destroyed device's slice is stranded")
+  @output.push("0 reclaims {slice} from {word}")
+}
+
+fn Emulator.why_no_remains(self) -> Text {
+  match @fate {
+    none => "{@word} is {if @is_down { "down" } else { "running" }}"
+    some(:retired) => "{@word} has retired"
+    some(:destroyed) => "{@word} had no slice"
+    some(:reclaimed) => "{@word}'s slice has been reclaimed"
+  }
+}
+
+// Returns the newest edit that's recorded in the slice and that device 0 hasn't seen. Whoever has
+// seen a point's newest edit has seen its earlier ones.
+fn Script.missed_edit(self, slice: Slice) -> Int? {
+  replica = @fleet.devices[first_name].replica
+  @newest_edits
+    .filter_map((digits, number) => {
+      is_missed = slice.has_digits(digits) and not replica.has_reached(@edits[number].made.mark)
+      if is_missed { number } else { none }
+    })
+    .max()
 }
 
 fn Script.find_edit(self, name: Str) -> Int {

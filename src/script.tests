@@ -132,6 +132,60 @@ test "an edit is lost if only a message has seen it, and not if a device has see
   expect ending_of("{lab}; deliver x; destroy a").last() == "Lost edits: a#1"
 }
 
+test "a reclaim waits until device 0 has seen the slice's edits, from a device or a message" {
+  lab = "clone 0 a; clone 0 b; set a k v; gossip a b; gossip a 0 as x; destroy a"
+  expect refusal("{lab}; reclaim a") == "0 hasn't seen a#1, which is recorded in a's slice"
+  expect last_output("{lab}; {each("gossip b 0", "retire b", "deliver x")}; reclaim a")
+    == ["0 reclaims 0.1* from a"]
+}
+
+test "an edit stops a reclaim even if it was replaced, or was made by an earlier holder" {
+  replaced = "clone 0 a; clone 0 b; set a k 1; gossip a b; set b k 2; gossip b a"
+  expect refusal("{replaced}; destroy a; reclaim a")
+    == "0 hasn't seen a#1, which is recorded in a's slice"
+  expect refusal("clone 0 a; clone a b; set b k v; retire b; clone a c; destroy c; reclaim c")
+    == "0 hasn't seen b#1, which is recorded in c's slice"
+}
+
+test "edits that are recorded elsewhere don't stop a reclaim, and stay unseen" {
+  lab = "clone 0 a; set a k 1; clone a b; destroy b; reclaim b"
+  expect last_output("{lab}; show 0").size == 1
+  expect ending_of("{lab}; destroy a").last() == "Lost edits: a#1"
+  expect last_output("{lab}; clone 0 c; set c k 2; compare a#1 c#1")
+    == ["a#1 is concurrent with c#1"]
+  expect last_output("{lab}; set 0 k 2; gossip a 0; show 0")[1..] == ["  k: 1 (a#1) or 2 (0#1)"]
+}
+
+test "a return that a destroyed device had accepted isn't accepted again after a reclaim" {
+  lab = "clone 0 a; clone a b; set b k v; retire b as x; deliver x; clone a c; destroy a; reclaim a"
+  expect last_output("{lab}; deliver x") == ["0 ignores a repeated handover of 0.11*"]
+  expect last_output("{lab}; clone 0 d; deliver x") == ["d ignores a repeated handover of 0.11*"]
+  expect last_output("{lab}; clone 0 d; destroy d; reclaim d; deliver x")
+    == ["0 ignores a repeated handover of 0.11*"]
+  expect last_output("{lab}; deliver x; show 0")[1..] == ["  k: v (b#1)"]
+}
+
+test "a device that was destroyed while it was down is still gone after a reclaim" {
+  lab = "clone 0 a as x; deliver x; crash a; destroy a; reclaim a"
+  expect refusal("{lab}; {each("show", "restart", "destroy")} a") == "a is gone"
+  expect refusal("{lab}; clone 0 a") == "the name a has been used"
+  expect last_output("{lab}; deliver x") == ["nobody receives it"]
+}
+
+test "each reason to refuse a reclaim" {
+  expect refusal("reclaim a") == "there's no device a"
+  expect refusal("reclaim 0") == "0 is running"
+  expect refusal("clone 0 a; reclaim a") == "a is running"
+  expect refusal("clone 0 a; crash a; reclaim a") == "a is down"
+  expect refusal("clone 0 a; {each("retire a", "retire a as x")}; reclaim a") == "a has retired"
+  expect refusal("clone 0 a as x; destroy a; reclaim a") == "a had no slice"
+  expect refusal("clone 0 a; destroy a; crash 0; reclaim a") == "0 is down"
+
+  // The same slice is stranded again, but not by the same device.
+  expect refusal("clone 0 a; destroy a; reclaim a; clone 0 b; destroy b; reclaim a")
+    == "a's slice has been reclaimed"
+}
+
 test refusal {
   "show a"                          => "there's no device a"
   "clone a b"                       => "there's no device a"
