@@ -1,6 +1,6 @@
 // Runs random scripts beside a model that has no clocks or trees. It lists the edits that each
 // device, message and edit had seen, and predicts each refusal and all that's printed, apart from
-// the size of a clock.
+// the size of a clock, and a reclaim that depends on which interval an edit was recorded in.
 import random
 import ./command { BadLine }
 import ./script { Script }
@@ -35,8 +35,14 @@ fn joined(a: [Text], b: [Text]) -> Parts {
 
 fn as_point(digits: Str) -> Text { digits[..(digits.find_last('1') else -1) + 1] }
 
+fn has_point(parts: [Text], point: Str) -> Bool {
+  parts.any(digits => point.pad_end(digits.size, '0').starts_with(digits))
+}
+
 data ModelDevice { parts: Parts = [], home: Text, seen: Seen = Set(), is_down: Bool = false }
-data ModelEdit { name: Text, setting: Text, value: Text, seen: Seen }
+
+// An edit is recorded at the first point of one of `parts`, which its device had then.
+data ModelEdit { name: Text, setting: Text, value: Text, seen: Seen, parts: Parts }
 type Destination = named(Text) | holder(Text)
 
 data ModelMessage {
@@ -53,7 +59,7 @@ type Model {
   messages: List<ModelMessage> = [],
   labels: Map<Text, Int> = Map(),
   edits: List<ModelEdit> = [],
-  destroyed: List<(Parts, Text)> = [],
+  destroyed: Map<Text, Parts> = Map(),
 }
 
 fn Model.is_up(self, name: Str) -> Bool {
@@ -63,10 +69,23 @@ fn Model.is_up(self, name: Str) -> Bool {
 fn Model.can_act(self, name: Str) -> Bool { @is_up(name) and not @devices[name].parts.is_empty() }
 
 fn Model.holder(self, point: Str) -> Text? {
-  @devices.keys().first_where(
-    name => @is_up(name)
-      and @devices[name].parts.any(digits => point.pad_end(digits.size, '0').starts_with(digits))
-  )
+  @devices.keys().first_where(name => @is_up(name) and has_point(@devices[name].parts, point))
+}
+
+type Certainty = no | maybe | yes
+
+// Whether a destroyed device's slice has an edit that device 0 hasn't seen.
+fn Model.has_missed_edit(self, name: Str) -> Certainty {
+  parts = @destroyed.get(name) else return :no
+  var answer = Certainty.no
+  for number, made in @edits {
+    if @devices["0"].seen.has(number) { continue }
+    inside = made.parts.count(digits => has_point(parts, as_point(digits)))
+    if inside == made.parts.size { return :yes }
+    if inside > 0 { answer = :maybe }
+  }
+
+  answer
 }
 
 // Returns what the line prints, or none if it's bad.
@@ -87,7 +106,14 @@ fn Model.run(edit self, words: [Str], label: Str?) -> List<Text>? {
     ["set", a, setting, value] if @can_act(a) => {
       name = "{a}#{@edits.count(made => made.name.starts_with("{a}#")) + 1}"
       @devices[a].seen.add(@edits.size)
-      @edits.push(ModelEdit { name, setting, value, seen: @devices[a].seen })
+      @edits.push(ModelEdit {
+        name,
+        setting,
+        value,
+        seen: @devices[a].seen,
+        parts: @devices[a].parts,
+      })
+
       ["{name} sets {setting} to {value}"]
     }
     ["crash", a] if @is_up(a) => {
@@ -100,8 +126,13 @@ fn Model.run(edit self, words: [Str], label: Str?) -> List<Text>? {
     }
     ["destroy", a] if a != "0" => {
       parts = (try @devices.swap_remove(a)).parts
-      if not parts.is_empty() { @destroyed.push((parts, "{a} was destroyed")) }
+      if not parts.is_empty() { @destroyed[a] = parts }
       ["{a} is destroyed"]
+    }
+    ["reclaim", b] if @is_up("0") and @has_missed_edit(b) is not :yes => {
+      parts = try @destroyed.swap_remove(b)
+      @devices["0"].parts = joined(@devices["0"].parts, parts)
+      ["0 reclaims {written(parts)} from {b}"]
     }
     ["compare", x, y] => ["{x} is {try @relation(x, y)} {y}"]
     ["show", a] if @devices.has(a) => @show(a)
@@ -183,7 +214,7 @@ fn Model.show(self, a: Str) -> List<Text> {
 }
 
 fn Model.ending(self) -> List<Text> {
-  var stranded = @destroyed
+  var stranded = @destroyed.map((name, parts) => (copy parts, "{name} was destroyed"))
   for message in @messages {
     if not message.parts.is_empty() and not message.is_spent {
       stranded.push((message.parts, "a handover from {message.sender} was lost"))
@@ -206,10 +237,10 @@ fn pick(edit rng: random.Rng, usual: [Text]) -> Text {
   if rng.chance(0.95) and rng.choice(usual) is some(word) { word } else { "w{rng.below(200)}" }
 }
 
-fn random_command(edit rng: random.Rng, model: Model, settings: Int) -> Text {
+fn random_command(edit rng: random.Rng, model: Model, settings: Int, does_reclaim: Bool) -> Text {
   a = pick(edit rng, model.devices.keys())
   edits = model.edits.map(made => made.name)
-  match rng.below(100) {
+  match rng.below(if does_reclaim { 120 } else { 100 }) {
     0..=13 => "clone {a} {pick(edit rng, [])}"
     14..=31 => "gossip {a} {pick(edit rng, model.devices.keys())}"
     32..=40 => "retire {a}"
@@ -220,26 +251,54 @@ fn random_command(edit rng: random.Rng, model: Model, settings: Int) -> Text {
     79..=86 => "restart {a}"
     87..=88 => "destroy {a}"
     89..=93 => "compare {pick(edit rng, edits)} {pick(edit rng, edits)}"
-    else => "show {a}"
+    94..=99 => "show {a}"
+    100..=103 => "destroy {a}"
+    104..=105 => "reclaim {pick(edit rng, model.used)}"
+    else => "reclaim {pick(edit rng, model.destroyed.keys())}"
   }
 }
 
+fn is_refused(script: Script, line: Str) -> Bool {
+  var spare = copy script
+  _ = spare.run(line) catch BadLine { .. } { return true }
+  false
+}
+
+// By what the script prints, each part of the line is with a device or stranded, and never both.
+fn check_line_is_shared_out(edit script: Script, devices: [Text]) {
+  var lines = script.ending()
+  for name in devices { lines.push(script.run("show {name}")[0]) }
+  var parts = Parts()
+  for line in lines {
+    if line.contains(" has 0.*") { expect line == "0 has 0.*, and a clock of 1 counter" }
+    for word in line.cut(',').0.words() {
+      if word.ends_with("*") { parts.push(word[2..word.size - 1]) }
+    }
+  }
+
+  expect joined(parts, []) == [""]
+}
+
 // Returns all that the script printed. A bad line is tried on a copy, so that the script can go on.
-fn check_random_script(seed: Int, lines: Int, settings: Int) -> List<Text> {
+fn check_random_script(seed: Int, lines: Int, settings: Int, does_reclaim: Bool) -> List<Text> {
   var rng = random.new(seed), script = Script.new(), model = Model {}, printed = List<Text>()
   for _ in 0..lines {
-    plain = random_command(edit rng, model, settings)
+    plain = random_command(edit rng, model, settings, does_reclaim)
     words = plain.words().list()
     sends = words[0] is "clone" | "gossip" | "retire"
     label: Text? = if sends and rng.chance(0.3) { pick(edit rng, []) } else { none }
     line = if label is some(word) { "{plain} as {word}" } else { plain }
+    if words is ["reclaim", b] and model.has_missed_edit(b) is :maybe and is_refused(script, line) {
+      continue
+    }
+
     if model.run(words, label) is some(expected) {
       expect script.run(line).map(text => "{text.cut_text(", and a clock of ").0}") == expected
       expect script.ending() == model.ending()
+      if does_reclaim { check_line_is_shared_out(edit script, model.devices.keys()) }
       printed.append(expected)
     } else {
-      var spare = copy script
-      expect spare.run(line) fails BadLine { .. }
+      expect is_refused(script, line)
     }
   }
 
@@ -248,16 +307,27 @@ fn check_random_script(seed: Int, lines: Int, settings: Int) -> List<Text> {
 
 test "a script does what the model says" (seed: Int, has_many_settings: Bool) {
   set_time_limit(120s)
-  _ = check_random_script(seed, 250, if has_many_settings { 30 } else { 2 })
+  _ = check_random_script(seed, 250, if has_many_settings { 30 } else { 2 }, does_reclaim: false)
+}
+
+test "a script that reclaims slices does what the model says" (seed: Int) {
+  set_time_limit(120s)
+  _ = check_random_script(seed, 250, 2, does_reclaim: true)
 }
 
 test "a long random script meets each kind of trouble" {
   set_time_limit(120s)
-  printed = check_random_script(1, 800, 3)
+  printed = check_random_script(1, 800, 3, does_reclaim: false)
   for trouble in [
     "ignores a repeated", "nobody receives", "* 0.", ") or ", "is concurrent", "is before",
     "was destroyed", "was lost", "Lost edits: w",
   ] {
     expect printed.any(line => line.contains(trouble))
   }
+}
+
+test "a long random script reclaims many slices" {
+  set_time_limit(120s)
+  printed = check_random_script(1, 800, 3, does_reclaim: true)
+  expect printed.count(line => line.starts_with("0 reclaims ")) >= 10
 }
