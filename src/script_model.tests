@@ -237,10 +237,16 @@ fn pick(edit rng: random.Rng, usual: [Text]) -> Text {
   if rng.chance(0.95) and rng.choice(usual) is some(word) { word } else { "w{rng.below(200)}" }
 }
 
-fn random_command(edit rng: random.Rng, model: Model, settings: Int, does_reclaim: Bool) -> Text {
+// A quiet script reclaims too, but seldom gossips or edits, and holds back every return. So device
+// 0 often gets a repeat of one that it never heard was accepted.
+type Mix = plain | reclaiming | quiet
+
+fn random_command(edit rng: random.Rng, model: Model, settings: Int, mix: Mix) -> Text {
   a = pick(edit rng, model.devices.keys())
   edits = model.edits.map(made => made.name)
-  match rng.below(if does_reclaim { 120 } else { 100 }) {
+  match rng.below(if mix is :plain { 100 } else { 120 }) {
+    14..=28 if mix is :quiet => "clone {a} {pick(edit rng, [])}"
+    60..=74 if mix is :quiet => "deliver {pick(edit rng, model.labels.keys())}"
     0..=13 => "clone {a} {pick(edit rng, [])}"
     14..=31 => "gossip {a} {pick(edit rng, model.devices.keys())}"
     32..=40 => "retire {a}"
@@ -280,13 +286,14 @@ fn check_line_is_shared_out(edit script: Script, devices: [Text]) {
 }
 
 // Returns all that the script printed. A bad line is tried on a copy, so that the script can go on.
-fn check_random_script(seed: Int, lines: Int, settings: Int, does_reclaim: Bool) -> List<Text> {
+fn check_random_script(seed: Int, lines: Int, settings: Int, mix: Mix) -> List<Text> {
   var rng = random.new(seed), script = Script.new(), model = Model {}, printed = List<Text>()
   for _ in 0..lines {
-    plain = random_command(edit rng, model, settings, does_reclaim)
+    plain = random_command(edit rng, model, settings, mix)
     words = plain.words().list()
     sends = words[0] is "clone" | "gossip" | "retire"
-    label: Text? = if sends and rng.chance(0.3) { pick(edit rng, []) } else { none }
+    is_held = (mix is :quiet and words[0] == "retire") or (sends and rng.chance(0.3))
+    label: Text? = if is_held { pick(edit rng, []) } else { none }
     line = if label is some(word) { "{plain} as {word}" } else { plain }
     if words is ["reclaim", b] and model.has_missed_edit(b) is :maybe and is_refused(script, line) {
       continue
@@ -295,7 +302,7 @@ fn check_random_script(seed: Int, lines: Int, settings: Int, does_reclaim: Bool)
     if model.run(words, label) is some(expected) {
       expect script.run(line).map(text => "{text.cut_text(", and a clock of ").0}") == expected
       expect script.ending() == model.ending()
-      if does_reclaim { check_line_is_shared_out(edit script, model.devices.keys()) }
+      if mix is not :plain { check_line_is_shared_out(edit script, model.devices.keys()) }
       printed.append(expected)
     } else {
       expect is_refused(script, line)
@@ -307,17 +314,17 @@ fn check_random_script(seed: Int, lines: Int, settings: Int, does_reclaim: Bool)
 
 test "a script does what the model says" (seed: Int, has_many_settings: Bool) {
   set_time_limit(120s)
-  _ = check_random_script(seed, 250, if has_many_settings { 30 } else { 2 }, does_reclaim: false)
+  _ = check_random_script(seed, 250, if has_many_settings { 30 } else { 2 }, :plain)
 }
 
-test "a script that reclaims slices does what the model says" (seed: Int) {
+test "a script that reclaims slices does what the model says" (seed: Int, is_quiet: Bool) {
   set_time_limit(120s)
-  _ = check_random_script(seed, 250, 2, does_reclaim: true)
+  _ = check_random_script(seed, 250, 2, if is_quiet { :quiet } else { :reclaiming })
 }
 
 test "a long random script meets each kind of trouble" {
   set_time_limit(120s)
-  printed = check_random_script(1, 800, 3, does_reclaim: false)
+  printed = check_random_script(1, 800, 3, :plain)
   for trouble in [
     "ignores a repeated", "nobody receives", "* 0.", ") or ", "is concurrent", "is before",
     "was destroyed", "was lost", "Lost edits: w",
@@ -328,6 +335,6 @@ test "a long random script meets each kind of trouble" {
 
 test "a long random script reclaims many slices" {
   set_time_limit(120s)
-  printed = check_random_script(1, 800, 3, does_reclaim: true)
+  printed = check_random_script(1, 800, 3, :reclaiming)
   expect printed.count(line => line.starts_with("0 reclaims ")) >= 10
 }
