@@ -5,7 +5,7 @@ import ./clock { Order }
 import ./device { Address, Name, Timing }
 import ./fleet { Fleet, MessageId, first_name }
 import ./history { is_true_order }
-import ./point { Digits }
+import ./point_index { PointIndex }
 import ./replica { Edit, Mark }
 import ./report { intervals }
 import ./slice { Slice }
@@ -32,7 +32,7 @@ pub type Script {
   edits: List<NamedEdit>,  // oldest first
   edits_by_name: Map<Text, Int>,
   edits_by_mark: Map<Mark, Int>,
-  newest_edits: Map<Frozen<Digits>, Int>,  // by the point of their mark
+  newest_edits: PointIndex,  // by the point of their mark
   // The slices that no device has, as they're written. A handover is here until it's accepted.
   stranded: Map<Text, Cause>,
   output: List<Text>,
@@ -55,7 +55,7 @@ pub fn Script.new() -> Script {
     edits: [],
     edits_by_name: Map(),
     edits_by_mark: Map(),
-    newest_edits: Map(),
+    newest_edits: :empty,
     stranded: Map(),
     output: [],
   }
@@ -214,7 +214,7 @@ fn Script.set(edit self, word: Str, setting: Str, value: Str) {
   @output.push("{edit_name} sets {setting} to {value}")
   @edits_by_name[edit_name] = @edits.size
   @edits_by_mark[made.mark] = @edits.size
-  @newest_edits[made.mark.digits] = @edits.size
+  @newest_edits.put(made.mark.digits, @edits.size)
   @edits.push(NamedEdit { name: edit_name, made })
 }
 
@@ -269,12 +269,8 @@ fn Emulator.why_no_remains(self) -> Text {
 // seen a point's newest edit has seen its earlier ones.
 fn Script.missed_edit(self, slice: Slice) -> Int? {
   replica = @fleet.devices[first_name].replica
-  @newest_edits
-    .filter_map((digits, number) => {
-      is_missed = slice.has_digits(digits) and not replica.has_reached(@edits[number].made.mark)
-      if is_missed { number } else { none }
-    })
-    .max()
+  in_slice = @newest_edits.within(slice)
+  in_slice.filter(number => not replica.has_reached(@edits[number].made.mark)).max()
 }
 
 fn Script.find_edit(self, name: Str) -> Int {

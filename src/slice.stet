@@ -1,5 +1,5 @@
 // A slice is a share of the number line: the identity half of an interval tree clock.
-import ./point { Point, point_at }
+import ./point { Point }
 
 pub type Slice = empty | whole | halves(Slice, Slice)
 
@@ -76,21 +76,6 @@ pub fn Slice.has(self, point: Point) -> Bool {
       right.has(point.within_half())
     } else {
       left.has(point.within_half())
-    }
-  }
-}
-
-// Whether the slice has the point with these digits.
-pub fn Slice.has_digits(self, digits: [u8]) -> Bool {
-  claim result == has_point(self, point_at(digits))
-
-  match self {
-    :empty => false
-    :whole => true
-    :halves(left, right) => {
-      first = digits.last() else return left.has_digits(digits)
-      rest = digits[..digits.size - 1]
-      if first == 1 { right.has_digits(rest) } else { left.has_digits(rest) }
     }
   }
 }

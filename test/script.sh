@@ -2,9 +2,10 @@
 # Runs the built program, $PROGRAM, on scripts of 100,000 lines with 20 devices at a time.
 set -eu
 
-# Takes the number of settings, and the percent of clones that are destroyed and don't retire.
+# Takes the number of settings, the percent of clones that are destroyed and don't retire, and 1 if
+# their slices are reclaimed.
 write_script() {
-  awk -v settings="$1" -v destroyed="$2" '
+  awk -v settings="$1" -v destroyed="$2" -v reclaims="${3:-0}" '
     function below(n) { seed = seed * 16807 % 2147483647; return seed % n }
     function say(line) { print line; lines++ }
     BEGIN {
@@ -16,7 +17,9 @@ write_script() {
           say("clone " a " d" lines)
         } else if (kind < 20 && at > 0) {
           live[at] = live[--count]
-          say((below(100) < destroyed ? "destroy " : "retire ") a)
+          if (below(100) >= destroyed) say("retire " a)
+          else if (!reclaims) say("destroy " a)
+          else { say("gossip " a " 0"); say("destroy " a); say("reclaim " a) }
         } else if (kind < 50 && a != b) {
           say("gossip " a " " b)
         } else if (kind < 57 && a != b) {
@@ -54,6 +57,32 @@ run
 [ "$(grep -c '^Stranded: .* was destroyed$' out)" = "$(grep -c '^destroy ' script)" ]
 grep -q 'a clock of [0-9]\{4\} counters$' out
 tail -n 1 out | grep -q '^Lost edits: d'
+
+# Every clone is destroyed, and its slice is reclaimed.
+write_script 8 100 1
+run
+[ "$(grep '^0 has ' out | tail -n 1)" = '0 has 0.*, and a clock of 1 counter' ]
+[ "$(tail -n 2 out)" = "$(printf 'Stranded: none\nLost edits: none')" ]
+
+# 50,000 lost edits don't slow down the reclaiming of other slices.
+awk 'BEGIN {
+  print "clone 0 a"
+  for (i = 0; i < 50000; i++) print "set a k v"
+  print "destroy a"
+  for (i = 0; i < 16666; i++) print "clone 0 d" i "\ndestroy d" i "\nreclaim d" i
+}' > script
+run
+[ "$(grep '^Stranded: ' out)" = 'Stranded: 0.1*, as a was destroyed' ]
+[ "$(tail -n 1 out | tr ' ' '\n' | grep -c '^a#')" = 50000 ]
+
+# 3,000 slices, of up to as many digits, each have an edit, and are all stranded and then reclaimed.
+awk 'BEGIN {
+  for (i = 0; i < 3000; i++) print "clone 0 d" i "\nset d" i " k v\ngossip d" i " 0\ndestroy d" i
+  for (i = 0; i < 3000; i++) print "reclaim d" i
+  print "show 0"
+}' > script
+run
+[ "$(tail -n 4 out | head -n 2)" = "$(printf '0 has 0.*, and a clock of 1 counter\n  k: v (d2999#1)')" ]
 
 # Every edit is to a new setting, and every one is lost.
 awk 'BEGIN { print "clone 0 a"; for (i = 1; i < 99999; i++) print "set a s" i " v"; print "destroy a" }' > script
