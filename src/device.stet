@@ -198,6 +198,20 @@ pub spec fn shows_spent(clock: TreeClock, handover: Handover) -> Bool {
   is_ahead(clock, handover.clock, handover.slice)
 }
 
+// Whether a device with this clock and these receipts can tell that the handover is spent.
+pub spec fn can_tell_spent(clock: TreeClock, receipts: TreeClock, handover: Handover) -> Bool {
+  shows_spent(clock, handover) or shows_spent(receipts, handover)
+}
+
+// `now` has the receipts of both `was` and `more`, unless the clock has them all.
+pub spec fn are_kept(now: TreeClock, was: TreeClock, more: TreeClock, clock: TreeClock) -> Bool {
+  if is_at_most(was, clock) and is_at_most(more, clock) {
+    now == no_receipts
+  } else {
+    is_maximum(now, was, more)
+  }
+}
+
 // How a message may change a device's slice and clock. `merged` is its clock and the message's.
 pub spec fn is_outcome(
   outcome: Outcome,
@@ -209,16 +223,20 @@ pub spec fn is_outcome(
   match outcome {
     :accepted(handover) => body == :handover(handover)
       and was.is_at(handover.to)
-      and not shows_spent(merged, handover)
+      and not can_tell_spent(merged, was.receipts, handover)
       and is_union(now.slice, was.slice, handover.slice)
       and is_raised_within(now.replica.clock, merged, now.slice)
       and shows_spent(now.replica.clock, handover)
+      and are_kept(now.receipts, was.receipts, handover.receipts, now.replica.clock)
     :returned(handover) => was.phase is :leaving(_)
       and handover.slice == was.slice
       and handover.clock == merged
+      and handover.receipts == was.receipts
       and now.slice is :empty
       and now.replica.clock == merged
-    :nothing | :repeated(_) => now.slice == was.slice and now.replica.clock == merged
+      and now.receipts == was.receipts
+    :nothing | :repeated(_) =>
+      now.slice == was.slice and now.replica.clock == merged and now.receipts == was.receipts
   }
 }
 
@@ -246,7 +264,7 @@ pub fn Device.receive(edit self, message: Message) -> Reaction {
       and (old self).is_at(handover.to)
       and old @phase is not :retired {
     (result.outcome is :accepted(_))
-      != shows_spent((old @replica.clock).merge(message.replica.clock), handover)
+      != can_tell_spent((old @replica.clock).merge(message.replica.clock), old @receipts, handover)
   }
 
   @replica.merge(message.replica)
@@ -283,6 +301,8 @@ fn Device.accept(edit self, handover: Handover) -> Outcome {
 
 // They're dropped once this device's own clock shows all that they do.
 fn Device.keep_receipts(edit self, more: TreeClock) {
+  claim are_kept(@receipts, old @receipts, more, @replica.clock)
+
   all = @receipts.merge(more)
   @receipts = if all.is_covered_by(@replica.clock) { no_receipts } else { all }
 }
@@ -320,12 +340,23 @@ pub fn Device.remains(self) -> Remains {
   Remains { slice: @slice, clock: @replica.clock, receipts: @receipts }
 }
 
+// How a reclaim changes a device. `merged` is the destroyed device's clock and its receipts.
+pub spec fn is_reclaim(was: Device, remains: Remains, merged: TreeClock, now: Device) -> Bool {
+  is_union(now.slice, was.slice, remains.slice)
+    and is_raised_within(now.replica.clock, was.replica.clock, now.slice)
+    and not is_ahead(remains.clock, now.replica.clock, remains.slice)
+    and are_kept(now.receipts, was.receipts, merged, now.replica.clock)
+}
+
 // Takes over a destroyed device's slice. This device must have seen each edit whose mark is in that
 // slice, since it will seem to have. It takes no counts from outside the slice, so it needn't have
 // seen the other edits that the destroyed device had.
 pub fn Device.reclaim(edit self, remains: Remains) {
   require @phase is :active
   proved require is_tidy(remains.slice)
+  claim is_reclaim(old self, remains, remains.clock.merge(remains.receipts), self)
+  claim @name == old @name and @outbox == old @outbox and @replica.edits == old @replica.edits
+  claim if @slice is :whole { @replica.clock is :flat(_) }
 
   @slice = @slice.union(remains.slice)
   @replica.catch_up(remains.clock, remains.slice, @slice)

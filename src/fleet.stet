@@ -1,14 +1,15 @@
 // All the devices, and the messages that they've sent. The caller chooses what happens next, so it
 // can lose, delay, repeat or misdeliver any message, and leave any device silent for any time.
 import ./clock { is_at_most }
-import ./device { Device, Handover, Message, Name, Outcome, Remains, Timing }
+import ./device { Device, Handover, Message, Name, Outcome, Remains, Timing, no_receipts }
 import ./history {
-  History, accounts_for, are_in_order, are_sound, is_exact, is_true_order, supersedes,
+  History, accounts_for, are_in_order, are_sound, has_seen_all_in, is_exact, is_true_order,
+  supersedes,
 }
 import ./ledger { Ledger }
 import ./point { Point, point_at }
 import ./replica { Edit }
-import ./slice { Slice, are_apart, has_point }
+import ./slice { Slice, are_apart, has_point, is_tidy, is_union }
 
 pub type MessageId = Int
 
@@ -28,19 +29,25 @@ pub type Fleet {
   claim every a, one in @devices {
     every b, other in @devices { a == b or are_apart(one.slice, other.slice) }
   }
-  // A device that's been destroyed keeps its last slice in the ledger for good, and nobody gets it.
+  // A device that's been destroyed keeps its last slice in the ledger, and nobody gets it unless
+  // it's reclaimed.
   claim every name, device in @devices {
     every other, member in @ledger.members {
       other == name or are_apart(device.slice, member.slice)
     }
   }
-  claim every method {
+  claim every method except [reclaim] {
     every name, member in (old @ledger).members {
       @devices.has(name) or @ledger.members.get(name) == member
     }
   }
-  // A device's slice only changes when it makes a clone or gets a message, and never with time.
-  claim every method except [clone, deliver] { keeps_slices(old @devices, @devices, none) }
+  // Only a device that's gone can have its slice reclaimed.
+  claim every name, left in @remains {
+    not @devices.has(name) and @ledger.lists_remains(name, left) and is_tidy(left.slice)
+  }
+  // A device's slice only changes when it makes a clone, gets a message or reclaims a slice, and
+  // never with time.
+  claim every method except [clone, deliver, reclaim] { keeps_slices(old @devices, @devices, none) }
   // One edit's clock is covered by another's exactly when the second had seen the first.
   claim every number, first in @history.edits {
     every second in @history.edits {
@@ -49,9 +56,11 @@ pub type Fleet {
   }
   // The true history of edits only changes when one is made.
   claim every method except [set] { @history.edits == (old @history).edits }
-  // Whoever has the whole line has a clock of one counter.
+  // Whoever has the whole line has a clock of one counter, and keeps no other.
   claim every _, device in @devices {
-    if device.slice is :whole { device.replica.clock is :flat(_) }
+    if device.slice is :whole {
+      device.replica.clock is :flat(_) and device.receipts == no_receipts
+    }
   }
   // The ledger is sound, and it's about these devices and messages.
   claim @ledger.is_sound() and @ledger.members.size == @next_name
@@ -81,6 +90,7 @@ pub proof fn nothing_is_left_behind(fleet: Fleet, name: Name) {
   require fleet.devices.has(name)
   require every point: Point { has_point(fleet.devices[name].slice, point) }
   claim fleet.devices[name].replica.clock is :flat(_)
+  claim fleet.devices[name].receipts == no_receipts
 
   slice.tidy_is_whole(fleet.devices[name].slice)
 }
@@ -165,6 +175,14 @@ pub fn Fleet.set(edit self, name: Name, setting: Str, value: Str) -> Edit? {
       and @history.edits[@history.edits.size - 1].made == made
       and made.setting == setting
       and made.new_value == value
+  }
+
+  // Each edit's mark is higher than any earlier one at that point.
+  claim if result is some(made) {
+    every past in (old @history).edits {
+      point_at(past.made.mark.digits) != point_at(made.mark.digits)
+        or past.made.mark.count < made.mark.count
+    }
   }
 
   spec was = @devices[name]
@@ -286,26 +304,58 @@ pub fn Fleet.discard(edit self, name: Name) { _ = @devices.swap_remove(name) }
 // Discards a device, but keeps what it takes to reclaim its slice, if it has one.
 pub fn Fleet.destroy(edit self, name: Name) {
   require @devices.has(name)
+  claim not @devices.has(name) and @remains.has(name) == (old @devices[name].slice is not :empty)
+  claim if @remains.get(name) is some(left) { left.slice == old @devices[name].slice }
 
-  if @devices[name].slice is not :empty { @remains[name] = @devices[name].remains() }
+  remains = @devices[name].remains()
   @discard(name)
+  if remains.slice is not :empty { @remains[name] = remains }
 }
 
 // Whether the first device has really seen each edit whose mark is in the slice.
 pub spec fn Fleet.is_caught_up(self, slice: Slice) -> Bool {
-  every number, past in @history.edits {
-    if has_point(slice, point_at(past.made.mark.digits)) {
-      @history.seen_by_device[first_name].has(number)
-    }
-  }
+  has_seen_all_in(slice, @history.seen_by_device[first_name], @history.edits)
 }
 
-// Gives a destroyed device's slice to the first device, which sees no edit by that.
+// Gives a destroyed device's slice to the first device.
 pub fn Fleet.reclaim(edit self, name: Name) {
   require @remains.has(name) and @devices.has(first_name)
   proved require @is_caught_up(@remains[name].slice)
 
-  @devices[first_name].reclaim(@remains[name])
+  // The first device gets just that slice, which is no longer stranded, and no other slice moves.
+  claim is_union(
+    @devices[first_name].slice,
+    old @devices[first_name].slice,
+    old @remains[name].slice,
+  )
+  claim not @remains.has(name) and @ledger.members[name].slice is :empty
+  claim every other, member in (old @ledger).members {
+    other == first_name or other == name or @ledger.members.get(other) == member
+  }
+
+  claim keeps_slices(old @devices, @devices, first_name)
+
+  // No message is sent, nobody sees an edit, and the first device's settings stay as they were.
+  claim identical(@mail, old @mail) and identical(@history, old @history)
+  claim @devices[first_name].replica.edits == old @devices[first_name].replica.edits
+
+  edit device = @devices[first_name]
+  remains = @remains[name]
+  spec was = device
+  device.reclaim(remains)
+  proof history.reclaiming_is_exact(
+    @history.edits,
+    @ledger.peak,
+    was.slice,
+    remains.slice,
+    device.slice,
+    was.replica.clock,
+    @history.seen_by_device[first_name],
+    device.replica.clock,
+  )
+  spec merged = remains.clock.merge(remains.receipts)
+  proof ledger.reclaiming_is_sound(@ledger, was, name, remains, merged, device)
+  @ledger = proof_only(@ledger.after_reclaim(name, device))
   _ = @remains.swap_remove(name)
 }
 

@@ -3,8 +3,9 @@
 // messages without looking at any clock.
 import ./clock { Order, TreeClock, count_at, is_ahead, is_at_most, is_maximum, is_raised_within }
 import ./ledger { maximum }
+import ./point { point_at }
 import ./replica { Edit, Replica, is_merge, is_replacement, reaches }
-import ./slice { Slice }
+import ./slice { Slice, has_point, is_union }
 
 // No clock had reached the edit's mark before it was made. It has seen itself.
 pub spec data PastEdit { made: Edit, seen: List<Int> }
@@ -72,6 +73,13 @@ pub spec fn is_true_order(order: Order, edits: [PastEdit], a: Int, b: Int) -> Bo
   }
 }
 
+// Each edit that has its mark in the slice has been seen.
+pub spec fn has_seen_all_in(slice: Slice, seen: [Int], edits: [PastEdit]) -> Bool {
+  every number, past in edits {
+    if has_point(slice, point_at(past.made.mark.digits)) { seen.has(number) }
+  }
+}
+
 // The clock covers each edit that has been seen, and falls short of the mark of each other one.
 pub spec fn is_exact(clock: TreeClock, seen: [Int], edits: [PastEdit]) -> Bool {
   opaque
@@ -124,6 +132,23 @@ pub proof fn raising_is_exact(
 ) {
   require are_sound(edits, peak) and is_exact(was, seen, edits)
   require not is_ahead(peak, was, slice) and is_raised_within(now, was, slice)
+  claim is_exact(now, seen, edits)
+}
+
+// It's harmless in a reclaimed slice too, if that slice's edits have been seen.
+pub proof fn reclaiming_is_exact(
+  edits: [PastEdit],
+  peak: TreeClock,
+  own: Slice,
+  reclaimed: Slice,
+  both: Slice,
+  was: TreeClock,
+  seen: [Int],
+  now: TreeClock,
+) {
+  require are_sound(edits, peak) and is_exact(was, seen, edits)
+  require not is_ahead(peak, was, own) and has_seen_all_in(reclaimed, seen, edits)
+  require is_union(both, own, reclaimed) and is_raised_within(now, was, both)
   claim is_exact(now, seen, edits)
 }
 

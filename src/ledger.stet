@@ -1,11 +1,14 @@
 // Why slices never overlap. This is only for proofs: the ledger is what an observer who saw every
 // step would write down, and no device has one. Each step has a lemma that it keeps `is_sound`.
 import ./clock { TreeClock, count_at, is_ahead, is_at_most, is_maximum, is_raised_within }
-import ./device { Address, Device, Handover, Message, Outcome, is_outcome, shows_spent }
+import ./device {
+  Address, Device, Handover, Message, Outcome, Remains, are_kept, can_tell_spent, is_outcome,
+  is_reclaim, no_receipts, shows_spent,
+}
 import ./point { Point }
 import ./slice { Slice, are_apart, has_point, is_union }
 
-pub data Member { slice: Slice, clock: TreeClock }
+pub data Member { slice: Slice, clock: TreeClock, receipts: TreeClock }
 
 pub spec data Ledger {
   members: List<Member>,      // every device that there has been, by name, as it last was
@@ -20,7 +23,11 @@ pub spec fn Ledger.is_open(self, handover: Handover) -> Bool {
 
 pub spec fn Ledger.is_sound(self) -> Bool {
   opaque
-  @has_no_overlap() and @has_no_gap() and @has_current_owners() and @knows_what_is_spent()
+  @has_no_overlap()
+    and @has_no_gap()
+    and @has_current_owners()
+    and @has_true_receipts()
+    and @knows_what_is_spent()
 }
 
 pub spec fn Ledger.has_no_overlap(self) -> Bool {
@@ -51,16 +58,24 @@ pub spec fn Ledger.has_current_owners(self) -> Bool {
   }
 }
 
-// Whoever a spent handover could be delivered to, now or later, has a clock that shows it's spent.
+// Receipts only show events that have happened.
+pub spec fn Ledger.has_true_receipts(self) -> Bool {
+  (every member in @members { is_at_most(member.receipts, @peak) })
+    and every handover in @handovers { is_at_most(handover.receipts, @peak) }
+}
+
+// Whoever a spent handover could be delivered to, now or later, can tell that it's spent.
 pub spec fn Ledger.knows_what_is_spent(self) -> Bool {
   every spent in @handovers {
     @is_open(spent) or match spent.to {
       :device(name) => 0 <= name < @members.size and shows_spent(@members[name].clock, spent)
       :holder(point) => (every member in @members {
-        if has_point(member.slice, point) { shows_spent(member.clock, spent) }
+        if has_point(member.slice, point) { can_tell_spent(member.clock, member.receipts, spent) }
       })
         and every open in @handovers {
-          if @is_open(open) and has_point(open.slice, point) { shows_spent(open.clock, spent) }
+          if @is_open(open) and has_point(open.slice, point) {
+            can_tell_spent(open.clock, open.receipts, spent)
+          }
         }
     }
   }
@@ -75,8 +90,15 @@ pub spec fn Ledger.is_at(self, name: Int, address: Address) -> Bool {
 
 pub spec fn Ledger.lists_device(self, device: Device) -> Bool {
   0 <= device.name < @members.size
-    and @members[device.name] == Member { slice: device.slice, clock: device.replica.clock }
+    and @members[device.name]
+      == Member { slice: device.slice, clock: device.replica.clock, receipts: device.receipts }
     and every sending in device.outbox { @handovers.has(sending.handover) }
+}
+
+pub spec fn Ledger.lists_remains(self, name: Int, remains: Remains) -> Bool {
+  0 <= name < @members.size
+    and @members[name]
+      == Member { slice: remains.slice, clock: remains.clock, receipts: remains.receipts }
 }
 
 pub spec fn Ledger.lists_message(self, message: Message) -> Bool {
@@ -99,11 +121,18 @@ pub spec fn maximum(a: TreeClock, b: TreeClock) -> TreeClock {
 pub spec fn first_ledger() -> Ledger {
   claim result.is_sound()
 
-  Ledger { members: [Member { slice: :whole, clock: :flat(0) }], handovers: [], peak: :flat(0) }
+  Ledger {
+    members: [Member { slice: :whole, clock: :flat(0), receipts: no_receipts }],
+    handovers: [],
+    peak: :flat(0),
+  }
 }
 
 pub spec fn Ledger.with_newcomer(self) -> Ledger {
-  Ledger { ..self, members: @members + [Member { slice: :empty, clock: :flat(0) }] }
+  Ledger {
+    ..self,
+    members: @members + [Member { slice: :empty, clock: :flat(0), receipts: no_receipts }],
+  }
 }
 
 pub proof fn newcomer_is_sound(ledger: Ledger) {
@@ -116,7 +145,7 @@ pub spec fn Ledger.with_member(self, name: Int, slice: Slice, clock: TreeClock) 
 
   Ledger {
     ..self,
-    members: @members.with_item_at(name, Member { slice, clock }),
+    members: @members.with_item_at(name, Member { ..@members[name], slice, clock }),
     peak: maximum(@peak, clock),
   }
 }
@@ -142,7 +171,7 @@ pub spec fn Ledger.with_handover(self, name: Int, kept: Slice, handover: Handove
 
   Ledger {
     ..self,
-    members: @members.with_item_at(name, Member { slice: kept, clock: @members[name].clock }),
+    members: @members.with_item_at(name, Member { ..@members[name], slice: kept }),
     handovers: @handovers + [handover],
   }
 }
@@ -152,8 +181,15 @@ pub proof fn giving_is_sound(ledger: Ledger, name: Int, kept: Slice, handover: H
   require is_union(ledger.members[name].slice, kept, handover.slice)
     and are_apart(kept, handover.slice)
   require handover.clock == ledger.members[name].clock
+  require handover.receipts == ledger.members[name].receipts
   claim ledger.with_handover(name, kept, handover).is_sound()
   claim ledger.is_open(handover)
+}
+
+pub spec fn Ledger.with_receipts(self, name: Int, receipts: TreeClock) -> Ledger {
+  require 0 <= name < @members.size
+
+  Ledger { ..self, members: @members.with_item_at(name, Member { ..@members[name], receipts }) }
 }
 
 pub proof fn accepting_is_sound(
@@ -162,16 +198,36 @@ pub proof fn accepting_is_sound(
   handover: Handover,
   slice: Slice,
   clock: TreeClock,
+  receipts: TreeClock,
 ) {
   require ledger.is_sound() and 0 <= name < ledger.members.size
   require ledger.handovers.has(handover) and ledger.is_at(name, handover.to)
   require is_at_most(handover.clock, ledger.members[name].clock)
-  require not shows_spent(ledger.members[name].clock, handover)
+  require not can_tell_spent(ledger.members[name].clock, ledger.members[name].receipts, handover)
   require is_union(slice, ledger.members[name].slice, handover.slice)
   require is_raised_within(clock, ledger.members[name].clock, slice)
     and shows_spent(clock, handover)
+  require are_kept(receipts, ledger.members[name].receipts, handover.receipts, clock)
   claim ledger.is_open(handover)
-  claim ledger.with_member(name, slice, clock).is_sound()
+  claim ledger.with_member(name, slice, clock).with_receipts(name, receipts).is_sound()
+  claim if slice is :whole { receipts == no_receipts }
+
+  was = ledger.members[name]
+  next = ledger.with_member(name, slice, clock).with_receipts(name, receipts)
+  prove ledger.is_open(handover)
+  prove every other in ledger.handovers {
+    next.is_open(other) == (ledger.is_open(other) and other != handover)
+  }
+
+  // The new owner can tell all that it, or the old owner, could.
+  prove every spent in ledger.handovers {
+    if can_tell_spent(was.clock, was.receipts, spent)
+        or can_tell_spent(handover.clock, handover.receipts, spent) {
+      can_tell_spent(clock, receipts, spent)
+    }
+  }
+
+  prove next.knows_what_is_spent()
 }
 
 pub spec fn Ledger.after_delivery(
@@ -187,6 +243,7 @@ pub spec fn Ledger.after_delivery(
   informed = @with_member(now.name, @members[now.name].slice, merged)
   match outcome {
     :accepted(_) => informed.with_member(now.name, now.slice, now.replica.clock)
+      .with_receipts(now.name, now.receipts)
     :returned(handover) => informed.with_handover(now.name, :empty, handover)
     :nothing | :repeated(_) => informed
   }
@@ -219,15 +276,59 @@ pub proof fn delivery_is_sound(
   claim next.is_sound() and next.follows(ledger, now.name)
   claim next.lists_device(now) and is_at_most(now.replica.clock, next.peak)
   claim if message.body is :handover(handover) and was.is_at(handover.to) {
-    shows_spent(merged, handover) != ledger.is_open(handover)
+    can_tell_spent(merged, was.receipts, handover) != ledger.is_open(handover)
   }
+
+  claim if outcome is :accepted(_) and now.slice is :whole { now.receipts == no_receipts }
 
   new_clock_is_sound(ledger, was.name, merged)
   informed = ledger.with_member(was.name, was.slice, merged)
   match outcome {
     :accepted(handover) =>
-      accepting_is_sound(informed, was.name, handover, now.slice, now.replica.clock)
+      accepting_is_sound(informed, was.name, handover, now.slice, now.replica.clock, now.receipts)
     :returned(handover) => giving_is_sound(informed, was.name, :empty, handover)
     :nothing | :repeated(_) => {}
   }
+}
+
+pub spec fn Ledger.after_reclaim(self, gone: Int, now: Device) -> Ledger {
+  require 0 <= gone < @members.size and 0 <= now.name < @members.size
+
+  members = @members.with_item_at(gone, Member { ..@members[gone], slice: :empty })
+  Ledger { ..self, members }.with_member(now.name, now.slice, now.replica.clock)
+    .with_receipts(now.name, now.receipts)
+}
+
+pub proof fn reclaiming_is_sound(
+  ledger: Ledger,
+  was: Device,
+  gone: Int,
+  remains: Remains,
+  merged: TreeClock,
+  now: Device,
+) {
+  require ledger.is_sound() and ledger.lists_device(was) and ledger.lists_remains(gone, remains)
+  require is_maximum(merged, remains.clock, remains.receipts)
+  require gone != was.name and now.name == was.name and is_reclaim(was, remains, merged, now)
+
+  claim ledger.after_reclaim(gone, now).is_sound()
+  claim if now.slice is :whole { now.receipts == no_receipts }
+
+  next = ledger.after_reclaim(gone, now)
+  prove is_raised_within(next.peak, ledger.peak, now.slice)
+  prove every handover in ledger.handovers { next.is_open(handover) == ledger.is_open(handover) }
+
+  // The new owner can tell all that it, or the destroyed device, could.
+  prove every spent in ledger.handovers {
+    if can_tell_spent(was.replica.clock, was.receipts, spent)
+        or can_tell_spent(remains.clock, remains.receipts, spent) {
+      can_tell_spent(now.replica.clock, now.receipts, spent)
+    }
+  }
+
+  prove next.has_no_overlap()
+  prove next.has_no_gap()
+  prove next.has_current_owners()
+  prove next.has_true_receipts()
+  prove next.knows_what_is_spent()
 }

@@ -5,10 +5,11 @@ import ./clock { Order }
 import ./device { Address, Name, Timing }
 import ./fleet { Fleet, MessageId, first_name }
 import ./history { is_true_order }
-import ./point_index { PointIndex }
+import ./point { Point, point_at }
+import ./point_index { PointIndex, number_at }
 import ./replica { Edit, Mark }
 import ./report { intervals }
-import ./slice { Slice }
+import ./slice { Slice, has_point }
 
 // A device tries everything once, and an heir doesn't stay for its slice.
 const timing = Timing { patience: 1, round_trip: 0 }
@@ -44,6 +45,16 @@ pub type Script {
   }
   claim every name, number in @edits_by_name {
     0 <= number < @edits.size and @edits[number].name == name
+  }
+  // Each point that has a mark is listed with the edit whose mark is highest.
+  claim every point: Point {
+    if number_at(@newest_edits, point) is some(number) {
+      0 <= number < @edits.size and point_at(@edits[number].made.mark.digits) == point
+    }
+  }
+  claim every past in @edits {
+    number_at(@newest_edits, point_at(past.made.mark.digits)) is some(newest)
+      and past.made.mark.count <= @edits[newest].made.mark.count
   }
 
 pub fn Script.new() -> Script {
@@ -242,9 +253,17 @@ fn Script.destroy(edit self, word: Str) {
 }
 
 fn Script.reclaim(edit self, word: Str) {
+  // A slice that's left to reclaim is only refused if device 0 is down, or has really missed one of
+  // its edits.
+  claim succeeds
+    == ((old @names).get(word) is some(gone)
+      and (old @fleet).remains.get(gone) is some(left)
+      and not (old @emulators)[first_name].is_down
+      and (old @fleet).is_caught_up(left.slice))
+
   name = @find_name(word)
   remains = @fleet.remains.get(name) else fail bad(@emulators[name].why_no_remains())
-  _ = @find_running("0")
+  if @emulators[first_name].is_down { fail bad("0 is down") }
   slice = intervals(remains.slice)
   if @missed_edit(remains.slice) is some(number) {
     fail bad("0 hasn't seen {@edits[number].name}, which is recorded in {word}'s slice")
@@ -268,6 +287,14 @@ fn Emulator.why_no_remains(self) -> Text {
 // Returns the newest edit that's recorded in the slice and that device 0 hasn't seen. Whoever has
 // seen a point's newest edit has seen its earlier ones.
 fn Script.missed_edit(self, slice: Slice) -> Int? {
+  require @fleet.devices.has(first_name)
+  claim (result is none) == @fleet.is_caught_up(slice)
+  claim if result is some(number) {
+    0 <= number < @edits.size
+      and has_point(slice, point_at(@edits[number].made.mark.digits))
+      and not @fleet.history.seen_by_device[first_name].has(number)
+  }
+
   replica = @fleet.devices[first_name].replica
   in_slice = @newest_edits.within(slice)
   in_slice.filter(number => not replica.has_reached(@edits[number].made.mark)).max()
