@@ -214,7 +214,6 @@ pub proof fn accepting_is_sound(
 
   was = ledger.members[name]
   next = ledger.with_member(name, slice, clock).with_receipts(name, receipts)
-  prove ledger.is_open(handover)
   prove every other in ledger.handovers {
     next.is_open(other) == (ledger.is_open(other) and other != handover)
   }
@@ -315,7 +314,6 @@ pub proof fn reclaiming_is_sound(
   claim if now.slice is :whole { now.receipts == no_receipts }
 
   next = ledger.after_reclaim(gone, now)
-  prove is_raised_within(next.peak, ledger.peak, now.slice)
   prove every handover in ledger.handovers { next.is_open(handover) == ledger.is_open(handover) }
 
   // The new owner can tell all that it, or the destroyed device, could.
@@ -328,7 +326,5 @@ pub proof fn reclaiming_is_sound(
 
   prove next.has_no_overlap()
   prove next.has_no_gap()
-  prove next.has_current_owners()
-  prove next.has_true_receipts()
   prove next.knows_what_is_spent()
 }

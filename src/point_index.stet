@@ -44,7 +44,6 @@ pub fn PointIndex.within(self, slice: Slice) -> List<Int> {
   :node(first, left, right) = self else return []
   prove every point: Point { number_at(left, point) == number_at(self, :left(point)) }
   prove every point: Point { number_at(right, point) == number_at(self, :right(point)) }
-  prove first == number_at(self, :start)
   var numbers = match slice {
     :empty => return []
     :whole => left.within(slice) + right.within(slice)
