@@ -43,6 +43,7 @@ rounds, so nothing times out, or is resent or acknowledged.
 | `set A SETTING VALUE` | makes an edit. A's edits are named `A#1`, `A#2` and so on |
 | `crash A`, `restart A` | A receives nothing in between |
 | `destroy A` | A is gone, and its slice is stranded |
+| `reclaim B` | gives device 0 the slice that B had when it was destroyed |
 | `compare X Y` | says whether edit X is before, after, concurrent with or the same as edit Y |
 | `show A` | prints A's slice, the size of its clock, and its settings with all their rivals |
 
@@ -66,6 +67,25 @@ or 8 if it strands a slice every fifty lines. Two extremes are slower. With 28,0
 settings it takes a minute. And a slice has a digit for each time that it's been halved, so a chain
 of 5,000 clones, each from the one before, prints 50 MB and takes 35 seconds.
 
+### Reclaiming a slice
+
+`reclaim B` prints `0 reclaims SLICE from B`. No message is sent, and device 0's settings stay as
+they were. The slice is no longer stranded, and is device 0's like any other that has come back. B
+is still gone, and its name is still used. Nothing is reclaimed unless the script says so, and a
+handover that was never accepted stays stranded.
+
+It's a bad line if B wasn't destroyed, had no slice or has been reclaimed already, or if device 0 is
+down. **It's also a bad line while the slice has an edit that device 0 hasn't seen,** as device 0's
+clock would then seem to have seen it. In the script above, `reclaim a` would stop with
+`0 hasn't seen a#2, which is recorded in a's slice`. If another device or a held message has the
+edit, pass it to device 0 first. If it's lost for good, the slice stays stranded. So have a device
+gossip before it's wiped:
+
+    gossip a 0              a gossips to 0
+                            0 hears from a
+    destroy a               a is destroyed
+    reclaim a               0 reclaims 0.1* from a
+
 ## How a handover works
 
 A device gives a slice up before it sends it, and never takes it back. Whoever accepts the slice
@@ -74,10 +94,14 @@ A retiring device asks for whoever holds its parent's first point. That heir ans
 first point, and stays long enough for the slice to arrive. The slice is addressed to that point,
 which only ever changes hands along with a clock, so a later holder recognizes the repeat too.
 
+When device 0 reclaims a slice, it takes the destroyed device's counts in that slice alone, so that
+it doesn't seem to have seen that device's other edits. It keeps the rest of that clock apart, just
+to recognize repeats, and passes it on with each handover until its own clock has caught up.
+
 In src/, `slice` and `clock` are the trees, `replica` is a device's settings, and `device` is the
 protocol. `fleet` holds all the devices and messages, and states the main rules. `ledger` and
 `history` prove them. `network`, `lab`, `tally` and `report` are the random simulation, and
-`command` and `script` read and follow a script.
+`command` and `script` read and follow a script. `point_index` finds the edits in a slice.
 
 ## What's proved
 
@@ -91,11 +115,14 @@ state, and that no message is forged.
 - At all times, a device holds each edit that it has seen, once, unless it has also seen another to
   the same setting that had seen the first. It holds no others. So rivals are all kept.
 - Time never changes a device's slice, and nobody else gets any of it while the device is silent, or
-  after it's destroyed.
-- Once every slice is back with one device, its clock is one counter.
-- Every point of the line is with a device, with a destroyed device, or in a handover that hasn't
-  been accepted. Such a handover is accepted if it reaches its address, unless that device has
-  retired.
+  after it's destroyed, unless it's reclaimed.
+- Once every slice is back with one device, its clock is one counter, and it keeps no other clock.
+- Every point of the line is with just one of these: a device, a destroyed device whose slice hasn't
+  been reclaimed, or a handover that hasn't been accepted. Such a handover is accepted if it reaches
+  its address, unless that device has retired.
+- Reclaiming gives device 0 just the destroyed device's slice, sends no message, and leaves device
+  0's settings as they were. A slice that's left to reclaim is refused exactly if device 0 is down,
+  or hasn't seen an edit that's recorded in it.
 - A script's `compare` answers for any two edits made so far, even lost ones, and its answer is what
   really happened.
 - The edits that a script finds to be lost are exactly those that no remaining device has seen,
@@ -126,6 +153,9 @@ These are proved of single operations:
 - How a script's lines are read and refused, how its edits are named, who gets each message, its
   list of stranded slices, and all the text that it prints. Random scripts are checked against a
   model that has no clocks. The clock sizes that `show` prints are only checked in examples.
+- That each part of the line is either shown with a device or listed as stranded, and never both.
+  That's checked after each line of the random scripts that reclaim slices.
+- That an edit is recorded at the first point of one of its device's intervals.
 - That the time for a message grows no faster than the lab does, and that long scripts take seconds.
 
 Overflow of a count and the depth of a tree are checked at run time.
