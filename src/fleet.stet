@@ -202,6 +202,12 @@ pub fn Fleet.set(edit self, name: Name, setting: Str, value: Str) -> Edit? {
     @devices[name].replica.edits,
   )
   @history = proof_only(@history.with_edit(name, made))
+
+  // So their clocks still agree with what they've seen.
+  prove every other, device in @devices {
+    other == name or is_exact(device.replica.clock, @history.seen_by_device[other], @history.edits)
+  }
+
   proof ledger.new_clock_is_sound(@ledger, name, made.clock)
   @ledger = proof_only(@ledger.with_member(name, @devices[name].slice, made.clock))
   made
