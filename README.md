@@ -110,34 +110,41 @@ lost, delayed, repeated or misdelivered. They assume that a device which restart
 state, and that no message is forged.
 
 - No two devices ever own overlapping slices.
-- One edit's clock is before another's exactly when the second edit had seen the first, on the same
-  device or through a chain of messages.
-- At all times, a device holds each edit that it has seen, once, unless it has also seen another to
-  the same setting that had seen the first. It holds no others. So rivals are all kept.
-- Time never changes a device's slice, and nobody else gets any of it while the device is silent, or
-  after it's destroyed, unless it's reclaimed.
+- Each part of the line is in just one place: with a device, with a destroyed device whose slice
+  hasn't been reclaimed, or in a handover that hasn't been accepted.
+- A handover is accepted the first time that it reaches a device that it's addressed to and that
+  hasn't retired, and never again.
+- A silent device keeps its slice, however long it's silent. Nobody gets a destroyed device's slice
+  unless it's reclaimed.
 - Once every slice is back with one device, its clock is one counter, and it keeps no other clock.
-- Every point of the line is with just one of these: a device, a destroyed device whose slice hasn't
-  been reclaimed, or a handover that hasn't been accepted. Such a handover is accepted if it reaches
-  its address, unless that device has retired.
+- One edit's clock is before another's exactly when the second edit had seen the first, on the same
+  device or through a chain of messages. So a script's `compare` gives the true order of any two
+  edits made so far, even lost ones.
+- A device holds just the edits that it has seen and hasn't seen replaced, each once. An edit is
+  only replaced by one to the same setting that had seen it, so rivals are all kept.
+- A script's lost edits are exactly those that no remaining device has seen, oldest first.
 - Reclaiming gives device 0 just the destroyed device's slice, sends no message, and leaves device
-  0's settings as they were. A slice that's left to reclaim is refused exactly if device 0 is down,
-  or hasn't seen an edit that's recorded in it.
-- A script's `compare` answers for any two edits made so far, even lost ones, and its answer is what
-  really happened.
-- The edits that a script finds to be lost are exactly those that no remaining device has seen,
-  oldest first.
+  0's settings as they were.
+- If a destroyed device's slice is still there to reclaim, `reclaim` is refused exactly when device
+  0 is down, or hasn't seen an edit that's recorded in that slice.
 
-The true history is kept in the proof, beside the fleet, and follows the messages without looking
-at a clock. Its rules are the short functions at the top of `history`.
+What an edit "had seen" is worked out from the messages alone, with no clock, by the short functions
+at the top of `history`.
 
-These are proved of single operations:
+These smaller facts are proved too:
 
 - A slice can always be split in two, and simplifying a clock never makes it larger.
 - A device keeps its first point when it makes a clone.
-- Looking for conflicts on a device notes each edit that it holds beside a rival, and no other.
-- Adding a round to a period counts the clock of each device that has a slice, adds their sizes to
-  the total, and keeps the largest.
+- When a random run checks a device for conflicts, it finds just the edits that are held beside a
+  rival.
+- In the table of clock sizes, each round adds the clock of every device that has a slice to its
+  row's count, total and largest size.
+
+The proofs are about what each step does, such as making a clone or reclaiming a slice. **That a
+script's line or a random run takes the right step, on the right device, is only tested.** So it's
+only tested that nothing is reclaimed unless a script says so. Nor is it proved that the program
+finishes: it could run out of memory, or stop at one of its own checks, as for a count that
+overflows or a tree that's too deep.
 
 ## What's only tested
 
@@ -156,6 +163,5 @@ These are proved of single operations:
 - That each part of the line is either shown with a device or listed as stranded, and never both.
   That's checked after each line of the random scripts that reclaim slices.
 - That an edit is recorded at the first point of one of its device's intervals.
-- That the time for a message grows no faster than the lab does, and that long scripts take seconds.
-
-Overflow of a count and the depth of a tree are checked at run time.
+- That the time for a message grows no faster than the lab does, and that several long scripts take
+  seconds. REVIEWS.md has some that take far more time and memory.
