@@ -619,3 +619,31 @@ test "a script can't reclaim while device 0 is down" with scenarios {
     """
   check_script(input, output, "line 4: 0 is down\n")
 }
+
+const stray_cr = "lines must end with LF or CR LF"
+
+test "a script whose lines end in CR alone is refused, and isn't skipped" with scenarios {
+  check_script("# incident\rclone 0 a\rset a k v\rdestroy a\r", "", "line 1: {stray_cr}\n")
+}
+
+test "a CR inside a word makes a bad line" with scenarios {
+  output = "0 makes clone a, and sends it 0.1*\na accepts 0.1*\n"
+  check_script("clone 0 a\r\nset a k v\rw\nshow a\n", output, "line 2: {stray_cr}\n")
+}
+
+test "a CR that's the input's last byte makes a bad line" with scenarios {
+  check_script("\n{each("", "# end", "set 0 k v")}\r", "", "line 2: {stray_cr}\n")
+}
+
+test "a script's lines can end in CR LF" with scenarios {
+  output = """
+    0 makes clone a, and sends it 0.1*
+    a accepts 0.1*
+    a#1 sets k to v
+    a is destroyed
+    Stranded: 0.1*, as a was destroyed
+    Lost edits: a#1
+
+    """
+  check_script("# incident\r\n\r\nclone 0 a\r\nset a k v\r\ndestroy a\r\n", output)
+}
