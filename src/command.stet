@@ -21,6 +21,9 @@ const blanks = ascii_set(" \t")
 // Returns none for a blank line or a comment. A word's place says what it is, so even `as` can be a
 // name.
 pub fn parse(line: [u8]) -> Command? {
+  // What an editor may show as several lines is never skipped, or taken for one command.
+  claim if succeeds { not line.has('\r') }
+
   start = try line.get(line.skip(0, blanks))
   if start == '#' { return none }
   text = line.utf8() else fail BadLine { reason: "the line isn't UTF-8" }

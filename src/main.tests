@@ -647,3 +647,37 @@ test "a script's lines can end in CR LF" with scenarios {
     """
   check_script("# incident\r\n\r\nclone 0 a\r\nset a k v\r\ndestroy a\r\n", output)
 }
+
+table Content | text: Str {
+  blank       | " "
+  comment     | "# why"
+  command     | "set 0 k v"
+}
+
+table Ending | text: Str {
+  lf         | "\n"
+  cr_lf      | "\r\n"
+  cr         | "\r"
+  cr_cr_lf   | "\r\r\n"
+}
+
+type Lines = List<(Content, Ending)> where it.size <= 6
+
+test "however lines end, a script carries out every command, or says where it stopped" (
+  lines: Lines,
+) with scenarios {
+  var input = "", output = "", error = "", edits = 0
+  for at, (content, ending) in lines {
+    input.add("{content.text}{ending.text}")
+    if not error.is_empty() { continue }
+    if ending is :cr | :cr_cr_lf {
+      error = "line {at + 1}: {stray_cr}\n"
+    } else if content is :command {
+      edits += 1
+      output.add("0#{edits} sets k to v\n")
+    }
+  }
+
+  if error.is_empty() { output.add("Stranded: none\nLost edits: none\n") }
+  check_script(input, output, error)
+}
