@@ -21,6 +21,7 @@
    patience.
 8. A script's `compare` gives the true history, even for lost edits.
 9. A script's ending lists exactly the edits that no remaining device, running or down, has seen.
+10. A script that exits with 0 has had every one of its commands carried out.
 
 ## Other rules
 
@@ -78,7 +79,6 @@
   know that, they keep that device's last clock beside their own, until their own has caught up when
   a slice arrives. `show` doesn't count it.
 - Any word can be a name, even `as`. A label may be the same word as a device's name.
-- Only spaces and tabs separate words, and a line ends with LF or CR LF. A line that isn't UTF-8 is
-  malformed, unless it's a comment.
+- Only spaces and tabs separate words. A line that isn't UTF-8 is malformed, unless it's a comment.
 - `show` writes a number of counters without commas, unlike a random run's report.
 - A bad line prints nothing to standard output. Input that can't be read also exits with 2.

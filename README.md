@@ -31,8 +31,9 @@ message carries its sender's clock and all of its settings, and takes time in pr
 ## Scripts
 
 `--script` reads commands from standard input, one to a line, and takes no other option. Blank lines
-and those that begin with `#` are skipped. Device `0` starts with the whole line. There are no
-rounds, so nothing times out, or is resent or acknowledged.
+and those that begin with `#` are skipped. A line ends with LF or CR LF, and any other CR makes it a
+bad line, even in a comment. Device `0` starts with the whole line. There are no rounds, so nothing
+times out, or is resent or acknowledged.
 
 | Command | What it does |
 |-|-|

@@ -18,12 +18,13 @@ pub data BadLine { reason: Text }
 
 const blanks = ascii_set(" \t")
 
-// Returns none for a blank line or a comment. A word's place says what it is, so even `as` can be a
-// name.
+// Takes a line without its LF or CR LF, and returns none if it's blank or a comment. A word's place
+// says what it is, so even `as` can be a name.
 pub fn parse(line: [u8]) -> Command? {
   // What an editor may show as several lines is never skipped, or taken for one command.
   claim if succeeds { not line.has('\r') }
 
+  if line.has('\r') { fail BadLine { reason: "lines must end with LF or CR LF" } }
   start = try line.get(line.skip(0, blanks))
   if start == '#' { return none }
   text = line.utf8() else fail BadLine { reason: "the line isn't UTF-8" }

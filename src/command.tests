@@ -26,7 +26,7 @@ test "any word can be a name" {
 
 test "only spaces and tabs separate words" {
   expect parse(" \tset\ta   theme \t dark ") == :set("a", "theme", "dark")
-  expect parse("show é\u{a0}\u{c}\rb") == :show("é\u{a0}\u{c}\rb")
+  expect parse("show é\u{a0}\u{c}b") == :show("é\u{a0}\u{c}b")
 }
 
 test "blank lines and comments are skipped" {
@@ -45,6 +45,7 @@ test "a malformed line is refused" {
   }
 
   expect parse("show") fails BadLine { reason: "expected `show A`" }
+  expect parse("show a\rb") fails BadLine { reason: "lines must end with LF or CR LF" }
   expect parse("Show 0") fails BadLine { reason: "there's no command Show" }
   expect parse(concat(["show ", [0xff]])) fails BadLine { reason: "the line isn't UTF-8" }
 }
