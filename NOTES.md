@@ -2,11 +2,7 @@
 
 ## Open questions about the spec
 
-- **Is it right to refuse a `reclaim` while the slice has an edit that device 0 hasn't seen?** The
-  ticket doesn't list that refusal, but rules 2, 4, 8 and 9 need it. Counting on in the slice, or
-  going down to one counter, would make device 0 seem to have seen the edit. If another device or a
-  held message has the edit, the script can pass it to device 0 first. If it's lost for good, so is
-  the slice. To get that back too, the owner would have to give up those rules for lost edits.
+None.
 
 ## Rules that must always hold
 
@@ -22,6 +18,8 @@
 8. A script's `compare` gives the true history, even for lost edits.
 9. A script's ending lists exactly the edits that no remaining device, running or down, has seen.
 10. A script that exits with 0 has had every one of its commands carried out.
+11. A `reclaim` is refused while the slice has an edit that device 0 hasn't seen. If that edit is
+    lost for good, the slice stays stranded.
 
 ## Other rules
 

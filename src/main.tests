@@ -620,6 +620,24 @@ test "a script can't reclaim while device 0 is down" with scenarios {
   check_script(input, output, "line 4: 0 is down\n")
 }
 
+test "a script can't reclaim a slice whose edit is lost" with scenarios {
+  input = """
+    clone 0 a
+    set a k v
+    destroy a
+    reclaim a
+
+    """
+  output = """
+    0 makes clone a, and sends it 0.1*
+    a accepts 0.1*
+    a#1 sets k to v
+    a is destroyed
+
+    """
+  check_script(input, output, "line 4: 0 hasn't seen a#1, which is recorded in a's slice\n")
+}
+
 const stray_cr = "lines must end with LF or CR LF"
 
 test "a script whose lines end in CR alone is refused, and isn't skipped" with scenarios {
