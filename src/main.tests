@@ -699,3 +699,198 @@ test "however lines end, a script carries out every command, or says where it st
   if error.is_empty() { output.add("Stranded: none\nLost edits: none\n") }
   check_script(input, output, error)
 }
+
+test "a pool's clones are made from each other, and all retire" with scenarios {
+  input = """
+    clone 0 a
+    clone 0 b
+    clone a c
+    set c k one
+    retire a
+    clone c d
+    set d k two
+    retire c
+    clone b e
+    set e k three
+    retire b
+    compare c#1 d#1
+    compare d#1 e#1
+    retire d
+    retire e
+    show 0
+
+    """
+  output = """
+    0 makes clone a, and sends it 0.1*
+    a accepts 0.1*
+    0 makes clone b, and sends it 0.01*
+    b accepts 0.01*
+    a makes clone c, and sends it 0.11*
+    c accepts 0.11*
+    c#1 sets k to one
+    a retires, and sends 0.10* to 0
+    0 accepts 0.10*
+    c makes clone d, and sends it 0.111*
+    d accepts 0.111*
+    d#1 sets k to two
+    c retires, and sends 0.110* to 0
+    0 accepts 0.110*
+    b makes clone e, and sends it 0.011*
+    e accepts 0.011*
+    e#1 sets k to three
+    b retires, and sends 0.010* to 0
+    0 accepts 0.010*
+    c#1 is before d#1
+    d#1 is concurrent with e#1
+    d retires, and sends 0.111* to 0
+    0 accepts 0.111*
+    e retires, and sends 0.011* to 0
+    0 accepts 0.011*
+    0 has 0.*, and a clock of 1 counter
+      k: two (d#1) or three (e#1)
+    Stranded: none
+    Lost edits: none
+
+    """
+  check_script(input, output)
+}
+
+test "a base image's clones are wiped and reclaimed" with scenarios {
+  input = """
+    clone 0 base
+    clone base d0
+    set d0 k v0
+    gossip d0 0
+    destroy d0
+    reclaim d0
+    clone base d1
+    set d1 k v1
+    gossip d1 0
+    destroy d1
+    reclaim d1
+    compare d0#1 d1#1
+    retire base
+    show 0
+
+    """
+  output = """
+    0 makes clone base, and sends it 0.1*
+    base accepts 0.1*
+    base makes clone d0, and sends it 0.11*
+    d0 accepts 0.11*
+    d0#1 sets k to v0
+    d0 gossips to 0
+    0 hears from d0
+    d0 is destroyed
+    0 reclaims 0.11* from d0
+    base makes clone d1, and sends it 0.101*
+    d1 accepts 0.101*
+    d1#1 sets k to v1
+    d1 gossips to 0
+    0 hears from d1
+    d1 is destroyed
+    0 reclaims 0.101* from d1
+    d0#1 is concurrent with d1#1
+    base retires, and sends 0.100* to 0
+    0 accepts 0.100*
+    0 has 0.*, and a clock of 1 counter
+      k: v0 (d0#1) or v1 (d1#1)
+    Stranded: none
+    Lost edits: none
+
+    """
+  check_script(input, output)
+}
+
+test "clones make several edits, and are wiped" with scenarios {
+  input = """
+    clone 0 a
+    set a k one
+    set a k two
+    gossip a 0
+    set a k three
+    destroy a
+    clone 0 b
+    set b k four
+    set b k five
+    gossip b 0
+    destroy b
+    compare a#1 a#2
+    compare a#2 b#1
+    compare a#3 b#2
+    compare b#2 b#1
+    show 0
+
+    """
+  output = """
+    0 makes clone a, and sends it 0.1*
+    a accepts 0.1*
+    a#1 sets k to one
+    a#2 sets k to two
+    a gossips to 0
+    0 hears from a
+    a#3 sets k to three
+    a is destroyed
+    0 makes clone b, and sends it 0.01*
+    b accepts 0.01*
+    b#1 sets k to four
+    b#2 sets k to five
+    b gossips to 0
+    0 hears from b
+    b is destroyed
+    a#1 is before a#2
+    a#2 is before b#1
+    a#3 is concurrent with b#2
+    b#2 is after b#1
+    0 has 0.00*, and a clock of 3 counters
+      k: five (b#2)
+    Stranded: 0.01*, as b was destroyed
+    Stranded: 0.1*, as a was destroyed
+    Lost edits: a#3
+
+    """
+  check_script(input, output)
+}
+
+test "each clone in a chain makes the next, and retires" with scenarios {
+  input = """
+    clone 0 a
+    set a k one
+    clone a b
+    set a k two
+    retire a
+    set b k three
+    set b j four
+    clone b c
+    retire b
+    compare a#1 b#1
+    compare a#2 b#2
+    show c
+
+    """
+  output = """
+    0 makes clone a, and sends it 0.1*
+    a accepts 0.1*
+    a#1 sets k to one
+    a makes clone b, and sends it 0.11*
+    b accepts 0.11*
+    a#2 sets k to two
+    a retires, and sends 0.10* to 0
+    0 accepts 0.10*
+    b#1 sets k to three
+    b#2 sets j to four
+    b makes clone c, and sends it 0.111*
+    c accepts 0.111*
+    b retires, and sends 0.110* to 0
+    0 accepts 0.110*
+    a#1 is before b#1
+    a#2 is concurrent with b#2
+    c has 0.111*, and a clock of 4 counters
+      j: four (b#2)
+      k: three (b#1)
+    Stranded: none
+    Lost edits: none
+
+    """
+  check_script(input, output)
+}
