@@ -3,7 +3,7 @@
 //
 // This follows "Interval Tree Clocks" by Almeida, Baquero and Fonte (2008). The trees have the
 // same shape as theirs, but each leaf holds its whole count, and not an offset from its parent's.
-import ./point { Point, point_at }
+import ./point { Digits, Point, after, point_at, trimmed }
 import ./slice { Slice, has_point }
 
 // Every message and edit has a clock, so copies share their branches.
@@ -145,25 +145,43 @@ pub fn TreeClock.count(self, digits: [u8]) -> Int {
 
   match self {
     :flat(count) => count
-    :halves(left, right) => {
-      first = digits.last() else return left.count(digits)
-      rest = digits[..digits.size - 1]
-      if first == 1 { right.count(rest) } else { left.count(rest) }
+    :halves(left, right) => if digits.first() == 1 {
+      right.count(after(digits, 1))
+    } else {
+      left.count(after(digits, 1))
     }
   }
 }
 
-// Returns a point where this clock has a higher count than `other`, if there is one.
-pub fn TreeClock.point_ahead_of(self, other: TreeClock) -> Point? {
-  claim if result is some(point) { count_at(self, point) > count_at(other, point) }
+// Returns the first point where this clock has a higher count than `other`, if there is one.
+pub fn TreeClock.point_ahead_of(self, other: TreeClock) -> Digits? {
+  claim if result is some(point) { is_ahead_at(self, other, point_at(point)) }
   claim if result is none { is_at_most(self, other) }
 
-  if self is :flat(a) and other is :flat(b) {
-    return if a > b { :start } else { none }
+  var digits = Digits()
+  if @add_point_ahead_of(other, edit digits) { trimmed(digits) } else { none }
+}
+
+spec fn is_ahead_at(a: TreeClock, b: TreeClock, point: Point) -> Bool {
+  count_at(a, point) > count_at(b, point)
+}
+
+fn TreeClock.add_point_ahead_of(self, other: TreeClock, edit digits: Digits) -> Bool {
+  spec depth = (old digits).size
+  claim digits.size >= depth and digits[..depth] == old digits
+  claim if result {
+    is_ahead_at(self, other, point_at(digits[depth..]))
+  } else {
+    digits.size == depth and is_at_most(self, other)
   }
 
-  if @left().point_ahead_of(other.left()) is some(point) { return point.in_left_half() }
-  :right(try @right().point_ahead_of(other.right()))
+  if self is :flat(a) and other is :flat(b) { return a > b }
+  digits.push(0)
+  if @left().add_point_ahead_of(other.left(), edit digits) { return true }
+  digits[digits.size - 1] = 1
+  if @right().add_point_ahead_of(other.right(), edit digits) { return true }
+  _ = digits.pop()
+  false
 }
 
 // Whether this clock has seen something happen in the slice that `other` hasn't.

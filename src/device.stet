@@ -8,9 +8,9 @@
 // Whoever reclaims a destroyed device's slice needs that device's receipts too. Merging its clock
 // would claim to have seen its edits, so that clock is kept apart, and goes on with each handover.
 import ./clock { TreeClock, is_ahead, is_at_most, is_maximum, is_raised_within }
-import ./point { Point }
+import ./point { Digits, rounded_down }
 import ./replica { Edit, Replica, is_merge }
-import ./slice { Slice, are_apart, has_point, is_tidy, is_union }
+import ./slice { Slice, are_apart, first_point_of, has_point, is_tidy, is_union }
 
 // The lab gives each device a name that it has never used before.
 pub type Name = Int
@@ -24,7 +24,7 @@ pub data Timing { patience: Patience, round_trip: Size }
 
 // A slice is returned to whoever holds a point, since the device that held it may retire meanwhile.
 // A clock goes along with each slice, so a holder knows what the earlier holders accepted.
-pub type Address = device(Name) | holder(Point)
+pub type Address = device(Name) | holder(Digits)
 
 // A slice on its way to a new owner, with the old owner's clock and receipts when it gave it up.
 pub type Handover {
@@ -38,9 +38,9 @@ pub type Handover {
 pub type Body =
   | gossip  // for any other device
   | handover(Handover)
-  | receipt(Name)       // tells this device that its handover is spent, by the message's clock
-  | seek_heir(Point)    // asks whether the holder of this point is there to take a slice back
-  | offer(Name, Point)  // tells this device that it is, and gives its own first point
+  | receipt(Name)        // tells this device that its handover is spent, by the message's clock
+  | seek_heir(Digits)    // asks whether the holder of this point is there to take a slice back
+  | offer(Name, Digits)  // tells this device that it is, and gives its own first point
 
 // Every message carries all that its sender has seen.
 pub type Message {
@@ -66,7 +66,7 @@ pub type Phase =
   | leaving(Search)  // it keeps its slice until an heir answers
   | retired
 
-pub data Search { heir: Point, rounds_left: Int }
+pub data Search { heir: Digits, rounds_left: Int }
 
 pub data Sending { handover: Handover, rounds_left: Int }
 
@@ -79,7 +79,7 @@ pub type Device {
   pub readonly replica: Replica,
   pub readonly outbox: List<Sending>,
   pub readonly receipts: TreeClock = no_receipts,  // those of destroyed devices
-  home: Point?,  // the first point of its parent's slice, or none if it has no parent
+  home: Digits?,  // the first point of its parent's slice, or none if it has no parent
   timing: Timing,
   rounds_promised: Size = 0,  // how long it stays for a slice that it has offered to take
 }
@@ -116,7 +116,7 @@ pub fn Device.clone(edit self, name: Name) -> Cloning? {
       and are_apart(@slice, cloning.handover.slice)
   }
 
-  claim @slice.first_point() == (old @slice).first_point()
+  claim first_point_of(@slice) == first_point_of(old @slice)
 
   if @phase is not :active { return none }
   (kept, given) = @slice.split()
@@ -183,7 +183,7 @@ pub fn Device.tick(edit self) -> List<Message> {
 // of a lower point, and two devices can't be left waiting for each other.
 fn Search.next_round(self, patience: Patience) -> Search {
   if @rounds_left > 1 { return Search { ..self, rounds_left: @rounds_left - 1 } }
-  Search { heir: @heir.rounded_down(), rounds_left: patience }
+  Search { heir: rounded_down(@heir), rounds_left: patience }
 }
 
 pub fn Device.is_at(self, address: Address) -> Bool {
@@ -317,7 +317,7 @@ fn Device.offer_to_inherit(edit self, leaver: Name) -> Message {
   @message(:offer(leaver, first))
 }
 
-fn Device.return_slice(edit self, heir: Point) -> Handover {
+fn Device.return_slice(edit self, heir: Digits) -> Handover {
   proved require @phase is :leaving(_)
 
   handover = Handover {

@@ -192,7 +192,8 @@ test "a retiring device asks each candidate for its patience, and the last one f
   var child = parent.running_child(2)
   var grandchild = child.running_child(3)
   expect grandchild.retire()
-  for heir in [Point.right(:right(:start)), :right(:start), :start, :start, :start] {
+  heirs: List<Digits> = [[1, 1], [1], [], [], []]
+  for heir in heirs {
     for _ in 0..patience { expect grandchild.next_message().body == :seek_heir(heir) }
   }
 

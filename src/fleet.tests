@@ -59,19 +59,10 @@ fn Trial.discard(edit self, name: Name) {
   @fleet.destroy(name)
 }
 
-fn point_of(digits: [u8]) -> Point {
-  var point = Point.start
-  for digit in digits {
-    point = if digit == 1 { :right(point) } else { :left(point) }
-  }
-
-  point
-}
-
 fn Trial.reclaim(edit self, name: Name) {
   slice = @fleet.remains[name].slice
   for number, past in @edits {
-    is_in_slice = slice.has(point_of(past.made.mark.digits))
+    is_in_slice = slice.has(past.made.mark.digits)
     if is_in_slice and not @seen_by_device[first_name].has(number) { return }
   }
 

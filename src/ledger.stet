@@ -5,7 +5,7 @@ import ./device {
   Address, Device, Handover, Message, Outcome, Remains, are_kept, can_tell_spent, is_outcome,
   is_reclaim, no_receipts, shows_spent,
 }
-import ./point { Point }
+import ./point { Point, point_at }
 import ./slice { Slice, are_apart, has_point, is_union }
 
 pub data Member { slice: Slice, clock: TreeClock, receipts: TreeClock }
@@ -70,10 +70,12 @@ pub spec fn Ledger.knows_what_is_spent(self) -> Bool {
     @is_open(spent) or match spent.to {
       :device(name) => 0 <= name < @members.size and shows_spent(@members[name].clock, spent)
       :holder(point) => (every member in @members {
-        if has_point(member.slice, point) { can_tell_spent(member.clock, member.receipts, spent) }
+        if has_point(member.slice, point_at(point)) {
+          can_tell_spent(member.clock, member.receipts, spent)
+        }
       })
         and every open in @handovers {
-          if @is_open(open) and has_point(open.slice, point) {
+          if @is_open(open) and has_point(open.slice, point_at(point)) {
             can_tell_spent(open.clock, open.receipts, spent)
           }
         }
@@ -84,7 +86,7 @@ pub spec fn Ledger.knows_what_is_spent(self) -> Bool {
 pub spec fn Ledger.is_at(self, name: Int, address: Address) -> Bool {
   match address {
     :device(to) => to == name
-    :holder(point) => 0 <= name < @members.size and has_point(@members[name].slice, point)
+    :holder(point) => 0 <= name < @members.size and has_point(@members[name].slice, point_at(point))
   }
 }
 

@@ -1,5 +1,5 @@
 // Numbers filed under points of the line, so that a slice's can be found without reading the rest.
-import ./point { Point, point_at }
+import ./point { Point, point_at, zeros_are_the_start }
 import ./slice { Slice, has_point }
 
 // `first` is what's filed under the interval's first point.
@@ -16,17 +16,19 @@ pub spec fn number_at(index: PointIndex, point: Point) -> Int? {
 
 // Files a number under the point that has these digits, in place of any that was there.
 pub fn PointIndex.put(edit self, digits: [u8], number: Int) {
+  require digits.is_empty() or digits.last() == 1
   claim number_at(self, point_at(digits)) == number
   claim every point: Point {
     point == point_at(digits) or number_at(self, point) == number_at(old self, point)
   }
 
+  proof zeros_are_the_start(digits)
   if self is :empty { self = :node(none, :empty, :empty) }
   if edit self is :node(first, left, right) {
-    match digits.last() {
+    match digits.first() {
       none => first = number
-      some(1) => right.put(digits[..digits.size - 1], number)
-      some(_) => left.put(digits[..digits.size - 1], number)
+      some(1) => right.put(digits[1..], number)
+      some(_) => left.put(digits[1..], number)
     }
   }
 }
@@ -50,6 +52,6 @@ pub fn PointIndex.within(self, slice: Slice) -> List<Int> {
     :halves(in_left, in_right) => left.within(in_left) + right.within(in_right)
   }
 
-  if first is some(number) and slice.has(:start) { numbers.push(number) }
+  if first is some(number) and slice.has([]) { numbers.push(number) }
   numbers
 }

@@ -5,7 +5,7 @@ test "a slice has the last number that was filed under each of its points" {
   // These are 0, 0.1, 0.01, 0.11 and 0.1 again.
   index.put([], 1)
   index.put([1], 2)
-  index.put([1, 0], 3)
+  index.put([0, 1], 3)
   index.put([1, 1], 4)
   index.put([1], 5)
 

@@ -65,8 +65,7 @@ pub fn Replica.set(edit self, owned: Slice, setting: Str, value: Str) -> Edit? {
 
   proof tidy_is_empty(owned)
   clock = try @clock.advance(owned)
-  raised = clock.point_ahead_of(@clock) else panic("an event raises some count")
-  digits = raised.digits()
+  digits = clock.point_ahead_of(@clock) else panic("an event raises some count")
   mark = Mark { count: clock.count(digits), digits: Frozen.of(digits) }
   made = Frozen.of(EditFields { setting, new_value: value, clock, mark })
   @clock = clock

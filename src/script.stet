@@ -168,7 +168,7 @@ fn Script.find_heir(edit self, name: Name) -> (Name, MessageId)? {
     }
 
     @fleet.forget(question)
-    if candidate is :holder(:start) { return none }
+    if candidate is :holder([]) { return none }
   }
 }
 

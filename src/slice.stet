@@ -1,5 +1,5 @@
 // A slice is a share of the number line: the identity half of an interval tree clock.
-import ./point { Point }
+import ./point { Digits, Point, after, intervals_nest, point_at, trimmed }
 
 pub type Slice = empty | whole | halves(Slice, Slice)
 
@@ -36,7 +36,7 @@ pub proof fn tidy_is_empty(slice: Slice) {
     any point: Point { has_point(slice, point) }
   }
 
-  spec first = slice.first_point()
+  spec first = first_point_of(slice)
 }
 
 // A tidy slice lacks a point unless it's written `:whole`.
@@ -66,34 +66,56 @@ fn from_halves(take left: Slice, take right: Slice) -> Slice {
   :halves(left, right)
 }
 
-pub fn Slice.has(self, point: Point) -> Bool {
-  claim result == has_point(self, point)
+pub fn Slice.has(self, point: [u8]) -> Bool {
+  claim result == has_point(self, point_at(point))
 
   match self {
     :empty => false
     :whole => true
-    :halves(left, right) => if point.is_in_right_half() {
-      right.has(point.within_half())
+    :halves(left, right) => if point.first() == 1 {
+      right.has(after(point, 1))
     } else {
-      left.has(point.within_half())
+      left.has(after(point, 1))
     }
   }
 }
 
-// Returns the slice's lowest point, or none if it's empty.
-pub fn Slice.first_point(self) -> Point? {
-  claim if result is some(first) { has_point(self, first) }
-  claim if is_tidy(self) { (result is none) == (self is :empty) }
-  claim if result is none {
-    every point: Point { not has_point(self, point) }
-  }
+// A tidy slice's lowest point.
+pub spec fn first_point_of(slice: Slice) -> Point {
+  claim if is_tidy(slice) and slice is not :empty { has_point(slice, result) }
 
+  match slice {
+    :empty | :whole => :start
+    :halves(:empty, right) => first_point_of(right).in_half(1)
+    :halves(left, _) => first_point_of(left).in_half(0)
+  }
+}
+
+// Returns a tidy slice's lowest point, or none if it's empty.
+pub fn Slice.first_point(self) -> Digits? {
+  claim (result is none) == (self is :empty)
+  claim if result is some(first) { point_at(first) == first_point_of(self) }
+
+  if self is :empty { return none }
+  var digits = Digits()
+  @add_first_point(edit digits)
+  trimmed(digits)
+}
+
+fn Slice.add_first_point(self, edit digits: Digits) {
+  claim point_at(digits) == first_point_of(self).in_interval(old digits)
+
+  proof intervals_nest(digits, [0])
+  proof intervals_nest(digits, [1])
   match self {
-    :empty => none
-    :whole => :start
-    :halves(left, right) => {
-      if left.first_point() is some(first) { return first.in_left_half() }
-      :right(try right.first_point())
+    :empty | :whole => {}
+    :halves(:empty, right) => {
+      digits.push(1)
+      right.add_first_point(edit digits)
+    }
+    :halves(left, _) => {
+      digits.push(0)
+      left.add_first_point(edit digits)
     }
   }
 }
@@ -120,7 +142,7 @@ pub fn Slice.union(self, other: Slice) -> Slice {
 pub fn Slice.split(self) -> (Slice, Slice) {
   claim is_union(self, result.0, result.1)
   claim are_apart(result.0, result.1)
-  claim if is_tidy(self) { result.0.first_point() == @first_point() }
+  claim if is_tidy(self) { first_point_of(result.0) == first_point_of(self) }
 
   // A slice can always be split again, however small it is.
   claim if is_tidy(self) and self is not :empty {
