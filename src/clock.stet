@@ -4,7 +4,7 @@
 // This follows "Interval Tree Clocks" by Almeida, Baquero and Fonte (2008). The trees have the
 // same shape as theirs, but each leaf holds its whole count, and not an offset from its parent's.
 import ./point { Digits, Point, after, point_at, trimmed }
-import ./slice { Slice, has_point }
+import ./slice { Slice, has_point, spelled_out }
 
 // Every message and edit has a clock, so copies share their branches.
 pub type TreeClock = flat(Int) | halves(Frozen<TreeClock>, Frozen<TreeClock>)
@@ -136,6 +136,7 @@ pub fn TreeClock.merge_within(self, other: TreeClock, slice: Slice) -> TreeClock
       @left().merge_within(other.left(), left),
       @right().merge_within(other.right(), right),
     )
+    :within(path, inner) => @merge_within(other, spelled_out(path, copy inner.value))
   }
 }
 
@@ -194,6 +195,7 @@ pub fn TreeClock.is_ahead_of(self, other: TreeClock, slice: Slice) -> Bool {
     :whole => not @is_covered_by(other)
     :halves(left, right) =>
       @left().is_ahead_of(other.left(), left) or @right().is_ahead_of(other.right(), right)
+    :within(path, inner) => @is_ahead_of(other, spelled_out(path, copy inner.value))
   }
 }
 
@@ -252,6 +254,7 @@ fn TreeClock.simplified(self, owned: Slice) -> Simplified {
     }
     :halves(owned_left, owned_right) =>
       side_by_side(left.simplified(owned_left), right.simplified(owned_right))
+    :within(path, inner) => @simplified(spelled_out(path, copy inner.value))
   }
 }
 
@@ -297,6 +300,7 @@ fn TreeClock.grow(self, owned: Slice) -> Growth? {
         cost: (right.cost.0 + added, right.cost.1 + 1),
       }
     }
+    :within(path, inner) => @grow(spelled_out(path, copy inner.value))
   }
 }
 

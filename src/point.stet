@@ -25,6 +25,8 @@ pub spec fn Point.in_half(self, digit: u8) -> Point {
 // Takes a point that's measured within the interval that has these digits, and measures it on the
 // whole line.
 pub spec fn Point.in_interval(self, digits: [u8]) -> Point {
+  claim result.steps_along(digits) == digits.size and result.below(digits.size) == self
+
   first = digits.first() else return self
   @in_interval(digits[1..]).in_half(first)
 }
@@ -42,8 +44,61 @@ pub proof fn intervals_nest(outer: [u8], inner: [u8]) {
   }
 }
 
+// How many of the path's digits the point begins with.
+pub spec fn Point.steps_along(self, path: [u8]) -> Int {
+  claim 0 <= result <= path.size
+  decreases path.size
+
+  first = path.first() else return 0
+  if @is_in_right_half() != (first == 1) { return 0 }
+  1 + @within_half().steps_along(path[1..])
+}
+
+// The same point, measured within the interval that its first digits pick.
+pub spec fn Point.below(self, depth: Int) -> Point {
+  decreases max(depth, 0)
+
+  if depth <= 0 { self } else { @within_half().below(depth - 1) }
+}
+
 // Returns the same point, measured within the interval that its first digits pick.
-pub fn after(digits: [u8], depth: Size) -> [u8] { digits[min(depth, digits.size)..] }
+pub fn after(digits: [u8], depth: Size) -> [u8] {
+  claim point_at(result) == point_at(digits).below(depth)
+
+  proof digits_below(digits, depth)
+  digits[min(depth, digits.size)..]
+}
+
+pub proof fn digits_below(digits: [u8], depth: Size) {
+  claim point_at(digits).below(depth) == point_at(digits[min(depth, digits.size)..])
+  decreases depth
+
+  if depth > 0 { digits_below(digits[min(1, digits.size)..], depth - 1) }
+}
+
+// Returns how many of the path's digits a point begins with.
+pub fn shared_digits(digits: [u8], path: [u8]) -> Size {
+  claim result == point_at(digits).steps_along(path)
+
+  proof steps_end_at_a_difference(digits, path)
+  for at in digits.common_prefix(path).size..path.size {
+    invariant at <= point_at(digits).steps_along(path)
+
+    if (digits.get(at) == 1) != (path[at] == 1) { return at }
+  }
+
+  path.size
+}
+
+proof fn steps_end_at_a_difference(digits: [u8], path: [u8]) {
+  spec steps = point_at(digits).steps_along(path)
+  claim every at in 0..steps { (digits.get(at) == 1) == (path[at] == 1) }
+  claim steps == path.size or (digits.get(steps) == 1) != (path[steps] == 1)
+
+  if not path.is_empty() {
+    steps_end_at_a_difference(digits[min(1, digits.size)..], path[1..])
+  }
+}
 
 // Drops the zeros at the end.
 pub fn trimmed(digits: [u8]) -> [u8] {

@@ -1,6 +1,6 @@
 // Numbers filed under points of the line, so that a slice's can be found without reading the rest.
 import ./point { Point, point_at, zeros_are_the_start }
-import ./slice { Slice, has_point }
+import ./slice { Slice, has_point, spelled_out }
 
 // `first` is what's filed under the interval's first point.
 pub type PointIndex = empty | node(first: Int?, left: PointIndex, right: PointIndex)
@@ -50,6 +50,7 @@ pub fn PointIndex.within(self, slice: Slice) -> List<Int> {
     :empty => return []
     :whole => left.within(slice) + right.within(slice)
     :halves(in_left, in_right) => left.within(in_left) + right.within(in_right)
+    :within(path, inner) => return @within(spelled_out(path, copy inner.value))
   }
 
   if first is some(number) and slice.has([]) { numbers.push(number) }

@@ -1,7 +1,13 @@
 // A slice is a share of the number line: the identity half of an interval tree clock.
-import ./point { Digits, Point, after, intervals_nest, point_at, trimmed }
+import ./point { Digits, Point, after, intervals_nest, point_at, shared_digits, trimmed }
 
-pub type Slice = empty | whole | halves(Slice, Slice)
+// A slice has a level for each time that it's been halved, and there may be thousands. So `within`
+// stands for many levels at once, which each have one empty half. Its digits pick the other halves.
+pub type Slice = empty | whole | halves(Slice, Slice) | within(Frozen<Digits>, Frozen<Slice>)
+
+// Each `within` has this many digits, and starts at a multiple of it, so that they line up with
+// each other and with the trunks of clocks. Only speed depends on that.
+pub const stride = 64
 
 // Every claim about a slice is in terms of the points that it has.
 pub spec fn has_point(slice: Slice, point: Point) -> Bool {
@@ -10,6 +16,8 @@ pub spec fn has_point(slice: Slice, point: Point) -> Bool {
     :whole => true
     :halves(left, right) =>
       has_point(if point.is_in_right_half() { right } else { left }, point.within_half())
+    :within(path, inner) =>
+      point.steps_along(path) == path.size and has_point(inner, point.below(path.size))
   }
 }
 
@@ -23,12 +31,17 @@ pub spec fn is_union(both: Slice, a: Slice, b: Slice) -> Bool {
   }
 }
 
-// A tidy slice is written in its shortest form. Every slice that's made here from tidy ones is
-// tidy.
+// A tidy slice has no levels that it could do without. Every slice that's made here from tidy ones
+// is tidy.
 pub spec fn is_tidy(slice: Slice) -> Bool {
-  :halves(left, right) = slice else return true
-  is_tidy(left) and is_tidy(right) and (left != right or left is :halves(_, _))
+  match slice {
+    :empty | :whole => true
+    :halves(left, right) => is_tidy(left) and is_tidy(right) and (left != right or is_divided(left))
+    :within(_, inner) => is_tidy(inner) and is_divided(inner)
+  }
 }
+
+spec fn is_divided(slice: Slice) -> Bool { slice is :halves(_, _) | :within(_, _) }
 
 // A tidy slice has a point unless it's written `:empty`.
 pub proof fn tidy_is_empty(slice: Slice) {
@@ -51,6 +64,13 @@ pub proof fn tidy_is_whole(slice: Slice) {
     prove every point: Point { has_point(left, point) == has_point(slice, :left(point)) }
     prove every point: Point { has_point(right, point) == has_point(slice, :right(point)) }
   }
+
+  if slice is :within(path, inner) {
+    tidy_is_whole(inner)
+    prove every point: Point {
+      has_point(inner, point) == has_point(slice, point.in_interval(path))
+    }
+  }
 }
 
 // Puts two halves side by side, and merges them if they're both empty or both whole.
@@ -66,6 +86,77 @@ fn from_halves(take left: Slice, take right: Slice) -> Slice {
   :halves(left, right)
 }
 
+// Writes out the levels of a `within`, one by one.
+pub fn spelled_out(path: [u8], take inner: Slice) -> Slice {
+  claim every point: Point {
+    has_point(result, point)
+      == (point.steps_along(path) == path.size and has_point(old inner, point.below(path.size)))
+  }
+
+  claim if is_tidy(old inner) {
+    is_tidy(result)
+      and (result is :empty) == (old inner is :empty)
+      and (result is not :whole or old inner is :whole)
+  }
+
+  first = path.first() else return inner
+  rest = spelled_out(path[1..], inner)
+  if first == 1 { from_halves(:empty, rest) } else { from_halves(rest, :empty) }
+}
+
+// The two have the same points, and if the first is tidy, so is the second.
+spec fn is_rewritten(was: Slice, now: Slice) -> Bool {
+  (every point: Point { has_point(now, point) == has_point(was, point) })
+    and if is_tidy(was) {
+      is_tidy(now)
+        and (now is :empty) == (was is :empty)
+        and (now is :whole) == (was is :whole)
+        and first_point_of(now) == first_point_of(was)
+    }
+}
+
+// Writes as many of the slice's top levels as it can with `within`. The level just above a whole
+// interval is left out, since a clock is simplified there.
+fn Slice.packed(self) -> Slice {
+  claim is_rewritten(self, result)
+
+  if self is :within(path, inner) { return :within(path, Frozen.of(inner.packed())) }
+  var path = Digits()
+  inner = @descend(stride, edit path) else return self
+  :within(Frozen.of(path), Frozen.of(inner.packed()))
+}
+
+// Goes down through levels that each have one empty half, and adds their digits to the path.
+fn Slice.descend(self, levels: Size, edit path: Digits) -> read Slice? {
+  spec depth = (old path).size
+  claim path.size >= depth and path[..depth] == old path
+  claim if result is some(inner) {
+    is_divided(inner)
+      and is_divided(self)
+      and (every point: Point {
+        has_point(self, point)
+          == (point.steps_along(path[depth..]) == levels and has_point(inner, point.below(levels)))
+      })
+      and path.size == depth + levels
+      and if is_tidy(self) {
+        is_tidy(inner) and first_point_of(self) == first_point_of(inner).in_interval(path[depth..])
+      }
+  }
+
+  match self {
+    :halves(_, _) | :within(_, _) if levels == 0 => self
+    :halves(:empty, right) => {
+      path.push(1)
+      right.descend(levels - 1, edit path)
+    }
+    :halves(left, :empty) => {
+      path.push(0)
+      left.descend(levels - 1, edit path)
+    }
+    else => none
+  }
+}
+
 pub fn Slice.has(self, point: [u8]) -> Bool {
   claim result == has_point(self, point_at(point))
 
@@ -77,6 +168,8 @@ pub fn Slice.has(self, point: [u8]) -> Bool {
     } else {
       left.has(after(point, 1))
     }
+    :within(path, inner) =>
+      shared_digits(point, path) == path.size and inner.has(after(point, path.size))
   }
 }
 
@@ -88,6 +181,7 @@ pub spec fn first_point_of(slice: Slice) -> Point {
     :empty | :whole => :start
     :halves(:empty, right) => first_point_of(right).in_half(1)
     :halves(left, _) => first_point_of(left).in_half(0)
+    :within(path, inner) => first_point_of(inner).in_interval(path)
   }
 }
 
@@ -117,6 +211,11 @@ fn Slice.add_first_point(self, edit digits: Digits) {
       digits.push(0)
       left.add_first_point(edit digits)
     }
+    :within(path, inner) => {
+      proof intervals_nest(digits, path)
+      digits.extend(path)
+      inner.add_first_point(edit digits)
+    }
   }
 }
 
@@ -126,41 +225,60 @@ pub fn Slice.union(self, other: Slice) -> Slice {
     is_tidy(result) and (result is :empty) == (self is :empty and other is :empty)
   }
 
-  match self {
-    :empty => other
-    :whole => :whole
-    :halves(left, right) => match other {
-      :empty => self
-      :whole => :whole
-      :halves(other_left, other_right) =>
-        from_halves(left.union(other_left), right.union(other_right))
+  match (self, other) {
+    (:whole, _) | (_, :whole) => :whole
+    (:empty, _) => copy other
+    (_, :empty) => copy self
+    (:halves(left, right), :halves(other_left, other_right)) =>
+      from_halves(left.union(other_left), right.union(other_right))
+    (:within(path, inner), :within(other_path, other_inner)) if path == other_path => {
+      both = inner.union(other_inner)
+      if both is :whole { spelled_out(path, both) } else { :within(path, Frozen.of(both)) }
     }
+    (:within(path, inner), _) => spelled_out(path, copy inner.value).union(other)
+    (_, :within(path, inner)) => @union(spelled_out(path, copy inner.value))
   }
 }
 
 // Returns the part to keep, which has the slice's first point, and the part to give away.
 pub fn Slice.split(self) -> (Slice, Slice) {
-  claim is_union(self, result.0, result.1)
-  claim are_apart(result.0, result.1)
-  claim if is_tidy(self) { first_point_of(result.0) == first_point_of(self) }
+  claim is_split(self, result.0, result.1)
 
-  // A slice can always be split again, however small it is.
-  claim if is_tidy(self) and self is not :empty {
-    is_tidy(result.0) and is_tidy(result.1) and result.0 is not :empty and result.1 is not :empty
-  }
+  (kept, given) = @halved()
+  (kept.packed(), given.packed())
+}
+
+pub spec fn is_split(slice: Slice, kept: Slice, given: Slice) -> Bool {
+  is_union(slice, kept, given)
+    and are_apart(kept, given)
+    and if is_tidy(slice) {
+      // A slice can always be split again, however small it is.
+      first_point_of(kept) == first_point_of(slice)
+        and if slice is not :empty {
+          is_tidy(kept) and is_tidy(given) and is_divided(kept) and is_divided(given)
+        }
+    }
+}
+
+fn Slice.halved(self) -> (Slice, Slice) {
+  claim is_split(self, result.0, result.1)
 
   match self {
     :empty => (:empty, :empty)
     :whole => (:halves(:whole, :empty), :halves(:empty, :whole))
     :halves(:empty, right) => {
-      (kept, given) = right.split()
+      (kept, given) = right.halved()
       (:halves(:empty, kept), :halves(:empty, given))
     }
     :halves(left, :empty) => {
-      (kept, given) = left.split()
+      (kept, given) = left.halved()
       (:halves(kept, :empty), :halves(given, :empty))
     }
     :halves(left, right) => (:halves(left, :empty), :halves(:empty, right))
+    :within(path, inner) => {
+      (kept, given) = inner.halved()
+      (:within(path, Frozen.of(kept)), :within(path, Frozen.of(given)))
+    }
   }
 }
 
@@ -170,21 +288,22 @@ pub fn Slice.share(self) -> F64 {
     :empty => 0.0
     :whole => 1.0
     :halves(left, right) => (left.share() + right.share()) / 2.0
+    :within(path, inner) => spelled_out(path, copy inner.value).share()
   }
 }
 
 // Lists the slice's intervals in order, each by the binary digits that all its points begin with.
 // So "0.01*" runs from a quarter up to a half, and "0.*" is the whole line.
 pub fn Slice.intervals(self) -> List<Text> {
-  var intervals = List<Text>(), digits = "0."
+  var intervals = List<Text>(), digits: List<u8> = ['0', '.']
   @add_intervals(edit digits, edit intervals)
   intervals
 }
 
-fn Slice.add_intervals(self, edit digits: Text, edit intervals: List<Text>) {
+fn Slice.add_intervals(self, edit digits: List<u8>, edit intervals: List<Text>) {
   match self {
     :empty => {}
-    :whole => intervals.push("{digits}*")
+    :whole => intervals.push((digits + ['*']).into_text() else panic("digits are ASCII"))
     :halves(left, right) => {
       digits.push('0')
       left.add_intervals(edit digits, edit intervals)
@@ -192,6 +311,12 @@ fn Slice.add_intervals(self, edit digits: Text, edit intervals: List<Text>) {
       digits.push('1')
       right.add_intervals(edit digits, edit intervals)
       _ = digits.pop()
+    }
+    :within(path, inner) => {
+      depth = digits.size
+      digits.extend(path.map(digit => '0' + digit))
+      inner.add_intervals(edit digits, edit intervals)
+      digits.truncate(depth)
     }
   }
 }

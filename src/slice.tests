@@ -1,3 +1,5 @@
+import random
+
 test "a slice is halved, and its first point stays with the part that's kept" {
   (left, right) = Slice.whole.split()
   expect left.intervals() == ["0.0*"] and right.intervals() == ["0.1*"]
@@ -44,4 +46,26 @@ test "parts that come back in any order make the whole line again" (
 
   for part in parts { joined = joined.union(part) }
   expect joined == :whole
+}
+
+test "a deep slice is written, found and put back like any other" (seed: Int, depth: u8) {
+  var rng = random.new(seed), deep = Slice.whole, rest = List<Slice>(), digits = Digits()
+  for _ in 0..Int(depth) {
+    digit = u8(rng.below(2))
+    (left, right) = deep.split()
+    deep = if digit == 1 { right } else { left }
+    rest.push(if digit == 1 { left } else { right })
+    digits.push(digit)
+  }
+
+  expect deep.intervals() == ["0.{digits.map(digit => "{digit}").join("")}*"]
+  expect deep.first_point() == trimmed(digits) and deep.share() == F64(0.5).powi(Int(depth))
+  expect deep.has(trimmed(digits)) and deep.has(digits + [1])
+  for part in rest {
+    expect not part.has(digits) and part.first_point() is some(first) and not deep.has(first)
+  }
+
+  rng.shuffle(edit rest)
+  for part in rest { deep = deep.union(part) }
+  expect deep == :whole
 }
