@@ -48,14 +48,40 @@ pub spec fn is_raised_within(now: TreeClock, was: TreeClock, slice: Slice) -> Bo
   }
 }
 
+spec fn has_same_counts(a: TreeClock, b: TreeClock) -> Bool {
+  every point: Point { count_at(a, point) == count_at(b, point) }
+}
+
 // Puts two halves side by side, and merges them if they have the same count throughout.
 fn from_halves(take left: TreeClock, take right: TreeClock) -> TreeClock {
   claim every point: Point {
     count_at(result, point) == count_at(:halves(old left, old right), point)
   }
 
+  claim leaf_count(result) <= leaf_count(old left) + leaf_count(old right)
+
   if left is :flat(a) and right is :flat(b) and a == b { return left }
   :halves(Frozen.of(left), Frozen.of(right))
+}
+
+// Puts new halves in place of either or both of a clock's, and shares one that stays.
+fn TreeClock.with_halves(self, take left: TreeClock?, take right: TreeClock?) -> TreeClock {
+  spec new_left = old left else @left()
+  spec new_right = old right else @right()
+  claim has_same_counts(result, :halves(new_left, new_right))
+  claim leaf_count(result) <= leaf_count(new_left) + leaf_count(new_right)
+
+  if self is :halves(kept_left, kept_right) {
+    if right is none and left is some(new) and new is not :flat(_) {
+      return :halves(Frozen.of(new), kept_right)
+    }
+
+    if left is none and right is some(new) and new is not :flat(_) {
+      return :halves(kept_left, Frozen.of(new))
+    }
+  }
+
+  from_halves(left else @left(), right else @right())
 }
 
 fn TreeClock.left(self) -> read TreeClock {
@@ -122,7 +148,7 @@ fn TreeClock.raised_to(self, other: TreeClock) -> TreeClock? {
   left = @left().raised_to(other.left())
   right = @right().raised_to(other.right())
   if left is none and right is none { return none }
-  from_halves(left else @left(), right else @right())
+  @with_halves(left, right)
 }
 
 // Merges with `other` in the slice, and keeps this clock's counts everywhere else.
@@ -208,6 +234,7 @@ proof fn slice_halves(slice: Slice) {
 
 fn TreeClock.highest(self) -> Int {
   claim every point: Point { count_at(self, point) <= result }
+  claim if self is :flat(count) { result == count }
 
   match self {
     :flat(count) => count
@@ -229,39 +256,49 @@ pub fn TreeClock.simplify(self, owned: Slice) -> TreeClock {
   claim leaf_count(result) <= leaf_count(self)
   claim if owned is :whole { result is :flat(_) }
 
-  @simplified(owned).clock
+  @simplified(owned).clock else self
 }
 
-// Finding `lowest` again at each level would take time for the square of the tree's depth.
-type Simplified { clock: TreeClock, lowest: Int }
+// The clock is none if it stays as it was. Finding `lowest` again at each level would take time for
+// the square of the tree's depth.
+type Simplified { clock: TreeClock?, lowest: Int }
 
 fn TreeClock.simplified(self, owned: Slice) -> Simplified {
-  claim is_raised_within(result.clock, self, owned)
-  claim leaf_count(result.clock) <= leaf_count(self)
-  claim if owned is :whole { result.clock is :flat(_) }
+  spec clock = result.clock else self
+  claim is_raised_within(clock, self, owned) and leaf_count(clock) <= leaf_count(self)
+  claim if owned is :whole { clock is :flat(_) }
+  claim if self is :flat(_) { result.clock is none }
 
-  :halves(left, right) = self else return Simplified { clock: self, lowest: @lowest() }
+  if self is :flat(_) { return @unchanged() }
   match owned {
-    :empty => Simplified { clock: self, lowest: @lowest() }
-    :whole => level(@highest())
+    :empty => @unchanged()
+    :whole => @level(@highest())
     :halves(:whole, owned_right) => {
-      neighbor = right.simplified(owned_right)
-      side_by_side(level(max(left.highest(), neighbor.lowest)), neighbor)
+      neighbor = @right().simplified(owned_right)
+      @side_by_side(@left().level(neighbor.lowest), neighbor)
     }
     :halves(owned_left, :whole) => {
-      neighbor = left.simplified(owned_left)
-      side_by_side(neighbor, level(max(right.highest(), neighbor.lowest)))
+      neighbor = @left().simplified(owned_left)
+      @side_by_side(neighbor, @right().level(neighbor.lowest))
     }
     :halves(owned_left, owned_right) =>
-      side_by_side(left.simplified(owned_left), right.simplified(owned_right))
+      @side_by_side(@left().simplified(owned_left), @right().simplified(owned_right))
     :within(path, inner) => @simplified(spelled_out(path, copy inner.value))
   }
 }
 
-fn level(count: Int) -> Simplified { Simplified { clock: :flat(count), lowest: count } }
+fn TreeClock.unchanged(self) -> Simplified { Simplified { clock: none, lowest: @lowest() } }
 
-fn side_by_side(left: Simplified, right: Simplified) -> Simplified {
-  Simplified { clock: from_halves(left.clock, right.clock), lowest: min(left.lowest, right.lowest) }
+// Raises all of a clock to its highest count, or to `at_least`.
+fn TreeClock.level(self, at_least: Int) -> Simplified {
+  count = max(@highest(), at_least)
+  Simplified { clock: if self == :flat(count) { none } else { :flat(count) }, lowest: count }
+}
+
+fn TreeClock.side_by_side(self, take left: Simplified, take right: Simplified) -> Simplified {
+  lowest = min(left.lowest, right.lowest)
+  if left.clock is none and right.clock is none { return Simplified { clock: none, lowest } }
+  Simplified { clock: @with_halves(left.clock, right.clock), lowest }
 }
 
 // A clock with one interval raised. The cost is the branches that this added, and then its depth.
@@ -289,14 +326,14 @@ fn TreeClock.grow(self, owned: Slice) -> Growth? {
       in_right = @right().grow(owned_right)
       if in_left is some(left) and not (in_right is some(right) and right.cost < left.cost) {
         return Growth {
-          clock: from_halves(left.clock, @right()),
+          clock: @with_halves(left.clock, none),
           cost: (left.cost.0 + added, left.cost.1 + 1),
         }
       }
 
       right = try in_right
       Growth {
-        clock: from_halves(@left(), right.clock),
+        clock: @with_halves(none, right.clock),
         cost: (right.cost.0 + added, right.cost.1 + 1),
       }
     }
@@ -317,8 +354,10 @@ pub fn TreeClock.advance(self, owned: Slice) -> TreeClock? {
     every point: Point { not has_point(owned, point) }
   }
 
-  simpler = @simplify(owned)
-  if simpler.is_ahead_of(self, owned) { return simpler }
+  if @simplified(owned).clock is some(simpler) and simpler.is_ahead_of(self, owned) {
+    return simpler
+  }
+
   (try @grow(owned)).clock
 }
 
