@@ -1,3 +1,6 @@
+import random
+import ./slice { stride }
+
 // The plain version of a clock: a count for each eighth of the line.
 type Count = Int where 0 <= it <= 2
 type Cells = [Count; 8]
@@ -59,4 +62,89 @@ test "an event adds no branch if the slice has a count of its own already" {
 test "simplifying doesn't count as an event if there's nothing to merge" {
   expect clock_of([5, 2]).simplify(left_half) == clock_of([5, 2])
   expect clock_of([2, 5]).simplify(left_half) == :flat(5)
+}
+
+fn plain_slice(owned: Slice) -> Slice {
+  match owned {
+    :empty | :whole => owned
+    :halves(left, right) => :halves(plain_slice(left), plain_slice(right))
+    :within(path, inner) => slice.spelled_out(path, plain_slice(inner))
+  }
+}
+
+fn plain_clock(clock: TreeClock) -> TreeClock {
+  :halves(left, right) = clock.opened() else return clock
+  :halves(Frozen.of(plain_clock(left)), Frozen.of(plain_clock(right)))
+}
+
+// A slice and a clock that may have trunks, beside the same clock with none.
+type Owner { owned: Slice, clock: TreeClock, plain: TreeClock }
+
+fn Owner.advance(edit self) {
+  next = @clock.advance(@owned) else panic("an owner has a slice")
+  plain = @plain.advance(plain_slice(@owned)) else panic("an owner has a slice")
+  expect next.point_ahead_of(@clock) == plain.point_ahead_of(@plain)
+  @clock = next
+  @plain = plain
+}
+
+fn Owner.clone(edit self) -> Owner {
+  (kept, given) = @owned.split()
+  @owned = kept
+  Owner { ..self, owned: given }
+}
+
+// Claims give a clock's counts only loosely, but the sizes and marks that are printed need more.
+test "trunks make no difference to a clock's shape" (seed: Int) {
+  set_time_limit(120s)
+  var rng = random.new(seed)
+  var owners: List<Owner> = [Owner { owned: :whole, clock: :flat(0), plain: :flat(0) }]
+  for _ in 0..stride * rng.between(1, 2) - rng.below(4) {
+    var child = owners[0].clone()
+    if rng.chance(0.5) { swap(edit child, edit owners[0]) }
+    if rng.chance(0.1) { owners[0].advance() }
+    owners.push(child)
+  }
+
+  // The deepest owners come first, and are busiest.
+  owners[1..].reverse()
+  for _ in 0..80 {
+    a = rng.below(min(owners.size, 6))
+    b = rng.below(if rng.chance(0.7) { min(owners.size, 6) } else { owners.size })
+    other = copy owners[b]
+    edit owner = owners[a]
+    expect owner.clock.compare(other.clock) == owner.plain.compare(other.plain)
+    match rng.below(6) {
+      0 | 1 => owner.advance()
+      2 => {
+        owner.clock = owner.clock.merge(other.clock)
+        owner.plain = owner.plain.merge(other.plain)
+      }
+      3 => {
+        child = owner.clone()
+        owners.insert(0, child)
+      }
+      _ if a == b => {}
+      _ => {
+        owner.owned = owner.owned.union(other.owned)
+        owner.clock = owner.clock.merge_within(other.clock, other.owned).simplify(owner.owned)
+        owner.plain = owner.plain.merge_within(other.plain, plain_slice(other.owned))
+          .simplify(plain_slice(owner.owned))
+        _ = owners.remove(b)
+      }
+    }
+
+    expect owners.first_items(7).all(kept => plain_clock(kept.clock) == kept.plain)
+    expect owners[0].clock.counters() == owners[0].plain.counters()
+  }
+}
+
+test "an event in a deep slice leaves the trunk above it as it was" {
+  var owned = Slice.whole
+  for _ in 0..stride + 1 { owned = owned.split().1 }
+  first = TreeClock.flat(0).advance(owned) else panic("the slice isn't empty")
+  expect first is :trunk(trunk, _)
+    and first.advance(owned) is some(:trunk(same, _))
+    and same == trunk
+  expect first.counters() == stride + 2
 }

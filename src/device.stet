@@ -7,7 +7,7 @@
 //
 // Whoever reclaims a destroyed device's slice needs that device's receipts too. Merging its clock
 // would claim to have seen its edits, so that clock is kept apart, and goes on with each handover.
-import ./clock { TreeClock, is_ahead, is_at_most, is_maximum, is_raised_within }
+import ./clock { TreeClock, is_ahead, is_at_most, is_maximum, is_raised_within, maximum }
 import ./point { Digits, rounded_down }
 import ./replica { Edit, Replica, is_merge }
 import ./slice { Slice, are_apart, first_point_of, has_point, is_tidy, is_union }
@@ -240,15 +240,36 @@ pub spec fn is_outcome(
   }
 }
 
+// A device's clock once it has heard a message, and before it records any receipt.
+pub spec fn merged_clock(
+  outcome: Outcome,
+  was: Device,
+  message: Message,
+  now: Device,
+) -> TreeClock {
+  if outcome is not :accepted(_) { return now.replica.clock }
+  maximum(was.replica.clock, message.replica.clock)
+}
+
 // It's safe to give any device any message that has been sent, at any time and any number of times.
 pub fn Device.receive(edit self, message: Message) -> Reaction {
+  claim is_maximum(
+    merged_clock(result.outcome, old self, message, self),
+    old @replica.clock,
+    message.replica.clock,
+  )
   claim is_outcome(
     result.outcome,
     old self,
     message.body,
-    (old @replica.clock).merge(message.replica.clock),
+    merged_clock(result.outcome, old self, message, self),
     self,
   )
+  claim if old @replica.clock is :flat(_)
+      and is_at_most(message.replica.clock, old @replica.clock) {
+    result.outcome is :accepted(_) or @replica.clock == old @replica.clock
+  }
+
   claim every sending in @outbox {
     (old @outbox).has(sending) or result.outcome == :returned(sending.handover)
   }
@@ -264,7 +285,7 @@ pub fn Device.receive(edit self, message: Message) -> Reaction {
       and (old self).is_at(handover.to)
       and old @phase is not :retired {
     (result.outcome is :accepted(_))
-      != can_tell_spent((old @replica.clock).merge(message.replica.clock), old @receipts, handover)
+      != can_tell_spent(maximum(old @replica.clock, message.replica.clock), old @receipts, handover)
   }
 
   @replica.merge(message.replica)
@@ -354,7 +375,7 @@ pub spec fn is_reclaim(was: Device, remains: Remains, merged: TreeClock, now: De
 pub fn Device.reclaim(edit self, remains: Remains) {
   require @phase is :active
   proved require is_tidy(remains.slice)
-  claim is_reclaim(old self, remains, remains.clock.merge(remains.receipts), self)
+  claim is_reclaim(old self, remains, maximum(remains.clock, remains.receipts), self)
   claim @name == old @name and @outbox == old @outbox and @replica.edits == old @replica.edits
   claim if @slice is :whole { @replica.clock is :flat(_) }
 

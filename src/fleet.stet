@@ -1,7 +1,9 @@
 // All the devices, and the messages that they've sent. The caller chooses what happens next, so it
 // can lose, delay, repeat or misdeliver any message, and leave any device silent for any time.
-import ./clock { is_at_most }
-import ./device { Device, Handover, Message, Name, Outcome, Remains, Timing, no_receipts }
+import ./clock { is_at_most, maximum }
+import ./device {
+  Device, Handover, Message, Name, Outcome, Remains, Timing, merged_clock, no_receipts,
+}
 import ./history {
   History, accounts_for, are_in_order, are_sound, has_seen_all_in, is_exact, is_true_order,
   supersedes,
@@ -266,8 +268,8 @@ pub fn Fleet.deliver(edit self, id: MessageId, name: Name) -> Delivery {
   edit device = @devices[name]
   message = @mail[id]
   spec was = device
-  spec merged = was.replica.clock.merge(message.replica.clock)
   reaction = device.receive(message)
+  spec merged = merged_clock(reaction.outcome, was, message, device)
   proof ledger.delivery_is_sound(@ledger, was, message, reaction.outcome, merged, device)
 
   // The merged clock, and the merged edits, agree with all that either side had seen.
@@ -359,7 +361,7 @@ pub fn Fleet.reclaim(edit self, name: Name) {
     @history.seen_by_device[first_name],
     device.replica.clock,
   )
-  spec merged = remains.clock.merge(remains.receipts)
+  spec merged = maximum(remains.clock, remains.receipts)
   proof ledger.reclaiming_is_sound(@ledger, was, name, remains, merged, device)
   @ledger = proof_only(@ledger.after_reclaim(name, device))
   _ = @remains.swap_remove(name)

@@ -1,8 +1,9 @@
 // Why clocks, and the edits that devices hold, agree with the true history. This is only for
 // proofs. Edits are numbered in the order that they're made, and the `seen` lists follow the
 // messages without looking at any clock.
-import ./clock { Order, TreeClock, count_at, is_ahead, is_at_most, is_maximum, is_raised_within }
-import ./ledger { maximum }
+import ./clock {
+  Order, TreeClock, count_at, is_ahead, is_at_most, is_maximum, is_raised_within, maximum,
+}
 import ./point { point_at }
 import ./replica { Edit, Replica, is_merge, is_replacement, reaches }
 import ./slice { Slice, has_point, is_union }

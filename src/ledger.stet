@@ -1,6 +1,6 @@
 // Why slices never overlap. This is only for proofs: the ledger is what an observer who saw every
 // step would write down, and no device has one. Each step has a lemma that it keeps `is_sound`.
-import ./clock { TreeClock, count_at, is_ahead, is_at_most, is_maximum, is_raised_within }
+import ./clock { TreeClock, count_at, is_ahead, is_at_most, is_maximum, is_raised_within, maximum }
 import ./device {
   Address, Device, Handover, Message, Outcome, Remains, are_kept, can_tell_spent, is_outcome,
   is_reclaim, no_receipts, shows_spent,
@@ -106,18 +106,6 @@ pub spec fn Ledger.lists_remains(self, name: Int, remains: Remains) -> Bool {
 pub spec fn Ledger.lists_message(self, message: Message) -> Bool {
   is_at_most(message.replica.clock, @peak)
     and if message.body is :handover(handover) { @handovers.has(handover) }
-}
-
-pub spec fn maximum(a: TreeClock, b: TreeClock) -> TreeClock {
-  claim is_maximum(result, a, b)
-
-  match (a, b) {
-    (:flat(m), :flat(n)) => :flat(max(m, n))
-    (:flat(_), :halves(left, right)) => :halves(maximum(a, left), maximum(a, right))
-    (:halves(left, right), :flat(_)) => :halves(maximum(left, b), maximum(right, b))
-    (:halves(a_left, a_right), :halves(b_left, b_right)) =>
-      :halves(maximum(a_left, b_left), maximum(a_right, b_right))
-  }
 }
 
 pub spec fn first_ledger() -> Ledger {

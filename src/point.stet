@@ -61,6 +61,18 @@ pub spec fn Point.below(self, depth: Int) -> Point {
   if depth <= 0 { self } else { @within_half().below(depth - 1) }
 }
 
+// Like `in_interval`, for the interval that leaves a path after some steps.
+pub spec fn Point.beside(self, path: [u8], steps: Int) -> Point {
+  require 0 <= steps < path.size
+  claim result.steps_along(path) == steps and result.below(steps + 1) == self
+
+  if steps == 0 {
+    return @in_half(if path[0] == 1 { 0 } else { 1 })
+  }
+
+  @beside(path[1..], steps - 1).in_half(path[0])
+}
+
 // Returns the same point, measured within the interval that its first digits pick.
 pub fn after(digits: [u8], depth: Size) -> [u8] {
   claim point_at(result) == point_at(digits).below(depth)

@@ -125,6 +125,7 @@ pub spec fn is_merge(merged: [Edit], mine: Replica, theirs: Replica) -> Bool {
 // thousands of rivals, so it reads the two lists side by side, and looks at each edit once.
 pub fn Replica.merge(edit self, other: Replica) {
   claim is_maximum(@clock, old @clock, other.clock)
+  claim if old @clock is :flat(_) and is_at_most(other.clock, old @clock) { @clock == old @clock }
   claim is_merge(@edits, old self, other)
 
   mine = @edits.value
