@@ -206,6 +206,17 @@ fn TreeClock.add_sides(self, path: [u8], edit sides: List<TreeClock>) -> (TreeCl
   }
 }
 
+// Returns the clock's counts in the interval that has these digits.
+pub fn TreeClock.in_interval(self, path: [u8]) -> TreeClock {
+  claim every point: Point {
+    if point.steps_along(path) == path.size {
+      count_at(result, point.below(path.size)) == count_at(self, point)
+    }
+  }
+
+  @along(Frozen.of(copy path)).crown
+}
+
 // Returns the path of a trunk that either clock starts with.
 fn trunk_path(a: TreeClock, b: TreeClock) -> read Frozen<Digits>? {
   if a is :trunk(trunk, _) { return trunk.path }

@@ -4,8 +4,9 @@
 import ./clock {
   Order, TreeClock, count_at, is_ahead, is_at_most, is_maximum, is_raised_within, maximum,
 }
+import ./merging { has_setting }
 import ./point { point_at }
-import ./replica { Edit, Replica, is_merge, is_replacement, reaches }
+import ./replica { Edit, Replica, holds_known_settings, is_merge, is_replacement, reaches }
 import ./slice { Slice, has_point, is_union }
 
 // No clock had reached the edit's mark before it was made. It has seen itself.
@@ -193,6 +194,19 @@ pub spec fn accounts_for(held: [Edit], seen: [Int], edits: [PastEdit]) -> Bool {
     and every number, past in edits { held.has(past.made) == is_latest(seen, edits, number) }
 }
 
+// Whoever has seen an edit holds either that or a later one for the same setting.
+proof fn setting_is_held(held: [Edit], seen: [Int], edits: [PastEdit], number: Int) {
+  require are_in_order(edits) and accounts_for(held, seen, edits) and 0 <= number < edits.size
+  claim if seen.has(number) { has_setting(held, edits[number].made.setting) }
+  decreases edits.size - number
+
+  prove every later in number + 1..edits.size {
+    if seen.has(later) { has_setting(held, edits[later].made.setting) }
+  } by {
+    setting_is_held(held, seen, edits, later)
+  }
+}
+
 pub proof fn merging_accounts_for_all(
   edits: [PastEdit],
   peak: TreeClock,
@@ -207,6 +221,20 @@ pub proof fn merging_accounts_for_all(
   require accounts_for(a.edits, a_seen, edits) and accounts_for(b.edits, b_seen, edits)
   require is_merge(merged, a, b)
   claim accounts_for(merged, a_seen + b_seen, edits)
+
+  prove every number, past in edits {
+    (not a_seen.has(number) or has_setting(a.edits, past.made.setting))
+      and (not b_seen.has(number) or has_setting(b.edits, past.made.setting))
+  } by {
+    setting_is_held(a.edits, a_seen, edits, number)
+    setting_is_held(b.edits, b_seen, edits, number)
+  }
+
+  prove holds_known_settings(a, b.edits) and holds_known_settings(b, a.edits)
+
+  if is_at_most(a.clock, b.clock) and merged == b.edits {
+    prove every number in 0..edits.size { (a_seen + b_seen).has(number) == b_seen.has(number) }
+  }
 }
 
 // A new edit replaces all that its device held for that setting, since it has seen them.

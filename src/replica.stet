@@ -1,5 +1,6 @@
 // One device's copy of the shared settings.
 import ./clock { TreeClock, count_at, is_ahead, is_at_most, is_maximum, is_raised_within }
+import ./merging { are_sorted, comes_before, few, has_setting, holds, merge_edits }
 import ./point { Digits, Point, point_at }
 import ./slice { Slice, has_point, is_tidy, tidy_is_empty }
 
@@ -11,26 +12,12 @@ pub spec fn reaches(clock: TreeClock, mark: Mark) -> Bool {
   count_at(clock, point_at(mark.digits)) >= mark.count
 }
 
-// `clock` is the device's clock just after it made the edit.
-pub data EditFields { new_value: Text, setting: Text, clock: TreeClock, mark: Mark }
+// `clock` is the device's clock just after it made the edit. It comes last, so that `==` can tell
+// two edits apart without reading it.
+pub data EditFields { mark: Mark, setting: Text, new_value: Text, clock: TreeClock }
 
 // Every device and message that has an edit shares it.
 pub type Edit = Frozen<EditFields>
-
-// Edits are kept in order of setting, and then of mark, so that two lists can be read side by side.
-fn comes_before(a: Edit, b: Edit) -> Bool {
-  if a.setting != b.setting { return a.setting < b.setting }
-  if a.mark.count != b.mark.count { return a.mark.count < b.mark.count }
-  a.mark.digits.value < b.mark.digits.value
-}
-
-fn is_same_edit(a: Edit, b: Edit) -> Bool { a.mark == b.mark and a.setting == b.setting }
-
-spec fn are_sorted(edits: [Edit]) -> Bool {
-  every j in 0..edits.size {
-    every i in 0..j { comes_before(edits[i], edits[j]) }
-  }
-}
 
 // `edits` has those that nothing has replaced yet. Several for one setting are a conflict.
 pub type Replica { pub readonly clock: TreeClock, pub readonly edits: Frozen<List<Edit>> }
@@ -109,58 +96,42 @@ pub fn Replica.catch_up(edit self, last_clock: TreeClock, reclaimed: Slice, owne
 
 // A replica that has seen an edit and doesn't hold it has seen it replaced.
 pub spec fn has_dropped(replica: Replica, made: Edit) -> Bool {
-  reaches(replica.clock, made.mark) and not any held in replica.edits { is_same_edit(held, made) }
+  reaches(replica.clock, made.mark) and not holds(replica.edits, made)
 }
 
-pub spec fn is_merge(merged: [Edit], mine: Replica, theirs: Replica) -> Bool {
-  opaque
-  every made: Edit {
-    merged.has(made)
-      == ((mine.edits.has(made) and not has_dropped(theirs, made))
-        or (theirs.edits.has(made) and not reaches(mine.clock, made.mark)))
+// A replica holds some edit for each setting that it has seen edited.
+pub spec fn holds_known_settings(replica: Replica, edits: [Edit]) -> Bool {
+  every made in edits {
+    if reaches(replica.clock, made.mark) { has_setting(replica.edits, made.setting) }
   }
 }
 
-// Takes in all that another replica in the fleet has seen. Hundreds of devices can leave it with
-// thousands of rivals, so it reads the two lists side by side, and looks at each edit once.
+// Either `theirs` had seen all that `mine` had, or each side's edits are kept unless the other has
+// seen them replaced. The condition holds of any two replicas in a fleet.
+pub spec fn is_merge(merged: [Edit], mine: Replica, theirs: Replica) -> Bool {
+  opaque
+  (is_at_most(mine.clock, theirs.clock) and merged == theirs.edits)
+    or if holds_known_settings(mine, theirs.edits) and holds_known_settings(theirs, mine.edits) {
+      every made: Edit {
+        merged.has(made)
+          == ((mine.edits.has(made) and not has_dropped(theirs, made))
+            or (theirs.edits.has(made) and not reaches(mine.clock, made.mark)))
+      }
+    }
+}
+
+// Takes in all that another replica in the fleet has seen.
 pub fn Replica.merge(edit self, other: Replica) {
   claim is_maximum(@clock, old @clock, other.clock)
   claim if old @clock is :flat(_) and is_at_most(other.clock, old @clock) { @clock == old @clock }
   claim is_merge(@edits, old self, other)
 
-  mine = @edits.value
-  theirs = other.edits.value
-  var merged = List<Edit>(), i = 0, j = 0
-  while i < mine.size or j < theirs.size {
-    invariant 0 <= i <= mine.size and 0 <= j <= theirs.size and are_sorted(merged)
-    invariant every done in mine[..i] {
-      every next in theirs[j..] { comes_before(done, next) }
-    }
-
-    invariant every done in theirs[..j] {
-      every next in mine[i..] { comes_before(done, next) }
-    }
-
-    invariant every made: Edit {
-      merged.has(made)
-        == ((mine[..i].has(made) and not has_dropped(other, made))
-          or (theirs[..j].has(made) and not reaches(@clock, made.mark)))
-    }
-
-    if i < mine.size and j < theirs.size and is_same_edit(mine[i], theirs[j]) {
-      merged.push(mine[i])
-      i += 1
-      j += 1
-    } else if j == theirs.size or (i < mine.size and comes_before(mine[i], theirs[j])) {
-      if not other.has_reached(mine[i].mark) { merged.push(mine[i]) }
-      i += 1
-    } else {
-      if not @has_reached(theirs[j].mark) { merged.push(theirs[j]) }
-      j += 1
-    }
+  @edits = if other.edits.size > few and @clock.is_covered_by(other.clock) {
+    other.edits
+  } else {
+    Frozen.of(merge_edits(@edits, @clock, other.edits, other.clock))
   }
 
-  @edits = Frozen.of(merged)
   @clock = @clock.merge(other.clock)
 }
 

@@ -1,3 +1,5 @@
+import random
+
 const left: Slice = :halves(:whole, :empty)
 const right: Slice = :halves(:empty, :whole)
 
@@ -43,4 +45,25 @@ test "there's no editing without a slice" {
   var replica = Replica.new()
   expect replica.set(:empty, "locale", "fr") is none
   expect replica == Replica.new()
+}
+
+// Each device is cloned from the one before, and edits without having seen the others' edits.
+test "of hundreds of deep rivals, just those that were seen are replaced" (seed: Int) {
+  var rng = random.new(seed), owned = Slice.whole, a = Replica.new(), b = Replica.new()
+  var expected: List<Text> = ["new"]
+  for at in 0..3 * few {
+    var (kept, given) = owned.split()
+    if rng.chance(0.5) { swap(edit kept, edit given) }
+    owned = kept
+    var device = Replica.new()
+    _ = device.set(given, "locale", "{at}")
+    a.merge(device)
+    if rng.chance(0.5) { b.merge(device) } else { expected.push("{at}") }
+  }
+
+  _ = b.set(owned, "locale", "new")
+  before = copy a
+  a.merge(b)
+  b.merge(before)
+  expect a.values()["locale"] == expected.sorted() and b.edits == a.edits
 }

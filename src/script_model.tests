@@ -286,8 +286,18 @@ fn check_line_is_shared_out(edit script: Script, devices: [Text]) {
 }
 
 // Returns all that the script printed. A bad line is tried on a copy, so that the script can go on.
-fn check_random_script(seed: Int, lines: Int, settings: Int, mix: Mix) -> List<Text> {
+fn check_random_script(
+  seed: Int,
+  lines: Int,
+  settings: Int,
+  mix: Mix,
+  opening: [Text] = [],
+) -> List<Text> {
   var rng = random.new(seed), script = Script.new(), model = Model {}, printed = List<Text>()
+  for line in opening {
+    expect script.run(line) == model.run(line.words().list(), none)
+  }
+
   for _ in 0..lines {
     plain = random_command(edit rng, model, settings, mix)
     words = plain.words().list()
@@ -337,4 +347,30 @@ test "a long random script reclaims many slices" {
   set_time_limit(120s)
   printed = check_random_script(1, 800, 3, :reclaiming)
   expect printed.count(line => line.starts_with("0 reclaims ")) >= 10
+}
+
+// Leaves slices of 70 to 140 digits, and devices that each hold many of 140 edits. None of those
+// had seen another, and they're for one setting or for many.
+fn deep_opening(seed: Int, settings: Int) -> List<Text> {
+  var rng = random.new(seed), lines: List<Text> = ["clone 0 a", "clone 0 d0"], parent = "d0"
+  for at in 1..=140 {
+    var done = "d{at}"
+    lines.push("clone {parent} {done}")
+    if at == 70 { lines.push("clone {parent} b") }
+    if rng.chance(0.5) { swap(edit done, edit parent) }
+    lines.push("set {done} k{rng.below(settings).zero_pad(2)} v")
+    for listener in if at < 70 { ["0", "a"][..] } else { ["0", "a", "b"][..] } {
+      if rng.chance(0.7) { lines.push("gossip {done} {listener}") }
+    }
+
+    lines.push("destroy {done}")
+  }
+
+  lines
+}
+
+test "a script with deep slices and many rivals does what the model says" (seed: Int) {
+  set_time_limit(120s)
+  settings = [1, 2, 90][seed.floor_mod(3)]
+  _ = check_random_script(seed, 40, settings, :reclaiming, deep_opening(seed, settings))
 }
