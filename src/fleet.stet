@@ -175,6 +175,7 @@ pub fn Fleet.set(edit self, name: Name, setting: Str, value: Str) -> Edit? {
   claim if result is some(made) {
     @history.edits.size == (old @history).edits.size + 1
       and @history.edits[@history.edits.size - 1].made == made
+      and @history.edits[..@history.edits.size - 1] == (old @history).edits
       and made.setting == setting
       and made.new_value == value
   }
@@ -323,6 +324,15 @@ pub fn Fleet.destroy(edit self, name: Name) {
 // Whether the first device has really seen each edit whose mark is in the slice.
 pub spec fn Fleet.is_caught_up(self, slice: Slice) -> Bool {
   has_seen_all_in(slice, @history.seen_by_device[first_name], @history.edits)
+}
+
+// A quick test for `is_caught_up`. If it's false, the first device may have missed only receipts.
+pub fn Fleet.has_heard_the_last_of(self, name: Name) -> Bool {
+  require @remains.has(name) and @devices.has(first_name)
+  claim if result { @is_caught_up(@remains[name].slice) }
+
+  left = @remains[name]
+  not left.clock.is_ahead_of(@devices[first_name].replica.clock, left.slice)
 }
 
 // Gives a destroyed device's slice to the first device.

@@ -34,6 +34,7 @@ pub type Script {
   edits_by_name: Map<Text, Int>,
   edits_by_mark: Map<Mark, Int>,
   newest_edits: PointIndex,  // by the point of their mark
+  edits_indexed: Size,  // how many have been put in `newest_edits`, which waits until it's needed
   // The slices that no device has, as they're written. A handover is here until it's accepted.
   stranded: Map<Text, Cause>,
   output: List<Text>,
@@ -46,16 +47,27 @@ pub type Script {
   claim every name, number in @edits_by_name {
     0 <= number < @edits.size and @edits[number].name == name
   }
-  // Each point that has a mark is listed with the edit whose mark is highest.
-  claim every point: Point {
-    if number_at(@newest_edits, point) is some(number) {
-      0 <= number < @edits.size and point_at(@edits[number].made.mark.digits) == point
+  // Each point's marks only go up.
+  claim every later, past in @edits {
+    every earlier in @edits[..later] {
+      point_at(earlier.made.mark.digits) != point_at(past.made.mark.digits)
+        or earlier.made.mark.count < past.made.mark.count
     }
   }
-  claim every past in @edits {
-    number_at(@newest_edits, point_at(past.made.mark.digits)) is some(newest)
-      and past.made.mark.count <= @edits[newest].made.mark.count
-  }
+  claim @edits_indexed <= @edits.size and lists_newest(@newest_edits, @edits[..@edits_indexed])
+
+// Each point that has a mark is listed with the edit whose mark is highest.
+spec fn lists_newest(index: PointIndex, edits: [NamedEdit]) -> Bool {
+  (every point: Point {
+    if number_at(index, point) is some(number) {
+      0 <= number < edits.size and point_at(edits[number].made.mark.digits) == point
+    }
+  })
+    and every past in edits {
+      number_at(index, point_at(past.made.mark.digits)) is some(newest)
+        and past.made.mark.count <= edits[newest].made.mark.count
+    }
+}
 
 pub fn Script.new() -> Script {
   Script {
@@ -67,6 +79,7 @@ pub fn Script.new() -> Script {
     edits_by_name: Map(),
     edits_by_mark: Map(),
     newest_edits: :empty,
+    edits_indexed: 0,
     stranded: Map(),
     output: [],
   }
@@ -225,7 +238,6 @@ fn Script.set(edit self, word: Str, setting: Str, value: Str) {
   @output.push("{edit_name} sets {setting} to {value}")
   @edits_by_name[edit_name] = @edits.size
   @edits_by_mark[made.mark] = @edits.size
-  @newest_edits.put(made.mark.digits, @edits.size)
   @edits.push(NamedEdit { name: edit_name, made })
 }
 
@@ -265,8 +277,11 @@ fn Script.reclaim(edit self, word: Str) {
   remains = @fleet.remains.get(name) else fail bad(@emulators[name].why_no_remains())
   if @emulators[first_name].is_down { fail bad("0 is down") }
   slice = intervals(remains.slice)
-  if @missed_edit(remains.slice) is some(number) {
-    fail bad("0 hasn't seen {@edits[number].name}, which is recorded in {word}'s slice")
+  if not @fleet.has_heard_the_last_of(name) {
+    @index_edits()
+    if @missed_edit(remains.slice) is some(number) {
+      fail bad("0 hasn't seen {@edits[number].name}, which is recorded in {word}'s slice")
+    }
   }
 
   @fleet.reclaim(name)
@@ -284,10 +299,28 @@ fn Emulator.why_no_remains(self) -> Text {
   }
 }
 
+// This takes a step for each digit of each edit's mark, and most scripts never need it.
+fn Script.index_edits(edit self) {
+  claim identical(self, Script {
+    ..old self,
+    newest_edits: @newest_edits,
+    edits_indexed: @edits.size,
+  })
+
+  for number in @edits_indexed..@edits.size {
+    invariant lists_newest(@newest_edits, @edits[..number])
+
+    @newest_edits.put(@edits[number].made.mark.digits, number)
+  }
+
+  @edits_indexed = @edits.size
+}
+
 // Returns the newest edit that's recorded in the slice and that device 0 hasn't seen. Whoever has
 // seen a point's newest edit has seen its earlier ones.
 fn Script.missed_edit(self, slice: Slice) -> Int? {
   require @fleet.devices.has(first_name)
+  proved require @edits_indexed == @edits.size
   claim (result is none) == @fleet.is_caught_up(slice)
   claim if result is some(number) {
     0 <= number < @edits.size

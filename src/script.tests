@@ -147,6 +147,14 @@ test "an edit stops a reclaim even if it was replaced, or was made by an earlier
     == "0 hasn't seen b#1, which is recorded in c's slice"
 }
 
+test "a reclaim finds edits from before and after an earlier one" {
+  lab = "clone 0 a; clone 0 b; clone 0 c; set a k v; destroy c; reclaim c; set b k v"
+  expect refusal("{lab}; destroy a; reclaim a")
+    == "0 hasn't seen a#1, which is recorded in a's slice"
+  expect refusal("{lab}; destroy b; reclaim b")
+    == "0 hasn't seen b#1, which is recorded in b's slice"
+}
+
 test "edits that are recorded elsewhere don't stop a reclaim, and stay unseen" {
   lab = "clone 0 a; set a k 1; clone a b; destroy b; reclaim b"
   expect last_output("{lab}; show 0").size == 1
