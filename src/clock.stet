@@ -463,7 +463,6 @@ fn TreeClock.add_point_ahead_of(self, other: TreeClock, edit digits: Digits) -> 
     digits.extend(path)
     if mine.crown.add_point_ahead_of(theirs.crown, edit digits) {
       proof intervals_nest(path, digits[depth + path.size..])
-      prove digits[depth..] == path.value + digits[depth + path.size..]
       return true
     }
 

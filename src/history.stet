@@ -222,6 +222,7 @@ pub proof fn merging_accounts_for_all(
   require is_merge(merged, a, b)
   claim accounts_for(merged, a_seen + b_seen, edits)
 
+  // Each side holds some edit for each setting that it has seen edited.
   prove every number, past in edits {
     (not a_seen.has(number) or has_setting(a.edits, past.made.setting))
       and (not b_seen.has(number) or has_setting(b.edits, past.made.setting))
@@ -232,6 +233,7 @@ pub proof fn merging_accounts_for_all(
 
   prove holds_known_settings(a, b.edits) and holds_known_settings(b, a.edits)
 
+  // A side whose clock covers the other's has seen all that there is to merge.
   if is_at_most(a.clock, b.clock) and merged == b.edits {
     prove every number in 0..edits.size { (a_seen + b_seen).has(number) == b_seen.has(number) }
   }

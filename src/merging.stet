@@ -5,7 +5,7 @@
 // the digits of their marks, and a clock is only walked once for the digits that a part's marks
 // share.
 import ./clock { TreeClock, count_at }
-import ./point { after, digits_below, intervals_nest, point_at }
+import ./point { after, point_at }
 import ./replica { Edit }
 import ./slice { stride }
 
@@ -287,12 +287,6 @@ proof fn next_digits_are_steps(digits: [u8], depth: Size, path: [u8]) {
     point.steps_along(path) == path.size
       and point.below(path.size) == point_at(digits).below(depth + path.size)
   }
-
-  if depth + path.size > digits.size or digits[depth..depth + path.size] != path { return }
-  digits_below(digits, depth)
-  digits_below(digits, depth + path.size)
-  intervals_nest(path, digits[depth + path.size..])
-  prove digits[depth..] == path + digits[depth + path.size..]
 }
 
 fn around_path(edits: [Edit], path: [u8], depth: Size) -> Middle {
@@ -323,7 +317,6 @@ fn Part.merge_side_by_side(self, edit merged: List<Edit>) {
   theirs = @theirs
   var i = 0, j = 0
   while i < mine.size or j < theirs.size {
-    invariant 0 <= i <= mine.size and 0 <= j <= theirs.size and are_sorted(merged)
     invariant all_come_before(mine[..i], theirs[j..]) and all_come_before(theirs[..j], mine[i..])
     invariant every made: Edit {
       merged.has(made)

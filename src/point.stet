@@ -38,10 +38,7 @@ pub proof fn intervals_nest(outer: [u8], inner: [u8]) {
     point.in_interval(outer + inner) == point.in_interval(inner).in_interval(outer)
   }
 
-  if not outer.is_empty() {
-    intervals_nest(outer[1..], inner)
-    prove (outer + inner)[1..] == outer[1..] + inner
-  }
+  if not outer.is_empty() { intervals_nest(outer[1..], inner) }
 }
 
 // How many of the path's digits the point begins with.
@@ -81,7 +78,7 @@ pub fn after(digits: [u8], depth: Size) -> [u8] {
   digits[min(depth, digits.size)..]
 }
 
-pub proof fn digits_below(digits: [u8], depth: Size) {
+proof fn digits_below(digits: [u8], depth: Size) {
   claim point_at(digits).below(depth) == point_at(digits[min(depth, digits.size)..])
   decreases depth
 
@@ -94,8 +91,6 @@ pub fn shared_digits(digits: [u8], path: [u8]) -> Size {
 
   proof steps_end_at_a_difference(digits, path)
   for at in digits.common_prefix(path).size..path.size {
-    invariant at <= point_at(digits).steps_along(path)
-
     if (digits.get(at) == 1) != (path[at] == 1) { return at }
   }
 
@@ -118,8 +113,6 @@ pub fn trimmed(digits: [u8]) -> [u8] {
 
   size = (digits.find_last(1) else -1) + 1
   proof zeros_are_the_start(digits[size..])
-  proof intervals_nest(digits[..size], digits[size..])
-  prove digits[..size] + digits[size..] == digits
   digits[..size]
 }
 
