@@ -3,7 +3,6 @@
 //
 // This follows "Interval Tree Clocks" by Almeida, Baquero and Fonte (2008). The trees have the
 // same shape as theirs, but each leaf holds its whole count, and not an offset from its parent's.
-import hint
 import ./point { Digits, Point, after, intervals_nest, point_at, shared_digits, trimmed }
 import ./slice { Slice, has_point }
 
@@ -16,7 +15,6 @@ pub type TreeClock =
 // Many levels of a tree at once, on the way to a deep slice. At each level, the path's digit picks
 // the half that leads on to the crown, and the other half is that level's side. An event in the
 // crown leaves a trunk as it is, so it's shared by many clocks, and needn't be read to merge them.
-// Most clocks are too shallow to have one, so code for trunks isn't inlined where it'd slow those.
 pub type Trunk { path: Frozen<Digits>, sides: List<TreeClock> } where sides.size == path.size
 
 pub type Order = same | before | after | concurrent
@@ -174,7 +172,6 @@ fn TreeClock.along(self, path: Frozen<Digits>) -> Parts {
     count_at(result.crown, point) == count_at(self, point.in_interval(path))
   }
 
-  hint.no_inline()
   if self is :trunk(trunk, crown) and trunk.path == path { return Parts { trunk, crown, added: 0 } }
   var sides = List<TreeClock>()
   sides.reserve(path.size)
@@ -300,7 +297,6 @@ fn Parts.is_covered_by(self, other: Parts) -> Bool {
   proved require @trunk.path == other.trunk.path
   claim result == is_at_most(@clock(), other.clock())
 
-  hint.no_inline()
   proof compare_by_parts(self, other)
   if @trunk != other.trunk {
     for at, side in @trunk.sides {
@@ -356,7 +352,6 @@ fn Parts.raised_to(self, other: Parts) -> TreeClock? {
   claim (result is none) == is_at_most(other.clock(), @clock())
   claim if result is some(raised) { is_maximum(raised, @clock(), other.clock()) }
 
-  hint.no_inline()
   proof compare_by_parts(other, self)
   trunk = raised_trunk(@trunk, other.trunk)
   crown = @crown.raised_to(other.crown)
@@ -536,7 +531,6 @@ fn TreeClock.lowest(self) -> Int {
 }
 
 fn Trunk.lowest_with(self, in_crown: Int) -> Int {
-  hint.no_inline()
   var bottom = in_crown
   for side in @sides { bottom = min(bottom, side.lowest()) }
   bottom
@@ -689,13 +683,6 @@ pub fn TreeClock.counters(self) -> Int {
   match self {
     :flat(_) => 1
     :halves(left, right) => left.counters() + right.counters()
-    :trunk(trunk, crown) => trunk.counters() + crown.counters()
+    :trunk(trunk, crown) => trunk.sides.sum(side => side.counters()) + crown.counters()
   }
-}
-
-fn Trunk.counters(self) -> Int {
-  claim result == leaves_in(@sides)
-
-  hint.no_inline()
-  @sides.sum(side => side.counters())
 }
