@@ -154,12 +154,12 @@ pub fn Replica.values(self) -> Map<Text, List<Text>> {
   claim lists_values(result, @edits)
 
   var values = Map<Text, List<Text>>()
-  in_order = @edits.sorted_by(made => (made.setting[..], made.new_value[..]))
-  for at, made in in_order {
-    invariant lists_values(values, in_order[..at])
+  for at, made in @edits {
+    invariant lists_values(values, @edits[..at])
 
     values.get_or_insert(made.setting, []).push(made.new_value)
   }
 
+  for _, edit rivals in values { rivals.sort() }
   values
 }

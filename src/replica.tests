@@ -41,6 +41,17 @@ test "edits to different settings leave each other alone" {
   expect a.shown() == "locale=it theme=dark"
 }
 
+test "values are listed in order, wherever their edits are recorded" {
+  var a = Replica.new(), b = Replica.new()
+  _ = a.set(left, "theme", "dark")
+  _ = a.set(left, "locale", "fr")
+  _ = b.set(right, "locale", "de")
+  _ = b.set(right, "theme", "light")
+  a.merge(b)
+  expect a.values().keys() == ["locale", "theme"]
+  expect a.values()["locale"] == ["de", "fr"] and a.values()["theme"] == ["dark", "light"]
+}
+
 test "there's no editing without a slice" {
   var replica = Replica.new()
   expect replica.set(:empty, "locale", "fr") is none
