@@ -144,6 +144,7 @@ fn spelled_out(path: [u8], sides: [TreeClock], take crown: TreeClock) -> TreeClo
   }
 
   claim leaf_count(result) <= leaves_in(sides) + leaf_count(old crown)
+  claim node_count(result) <= sides.sum(side => 1 + node_count(side)) + node_count(old crown)
 
   first = path.first() else return crown
   rest = spelled_out(path[1..], sides[1..], crown)
@@ -154,6 +155,8 @@ fn spelled_out(path: [u8], sides: [TreeClock], take crown: TreeClock) -> TreeClo
 fn TreeClock.opened(self) -> TreeClock {
   claim has_same_counts(result, self) and leaf_count(result) <= leaf_count(self)
   claim result is not :trunk(_, _)
+  claim if self is :trunk(_, _) { node_count(result) < node_count(self) } else { result == self }
+  decreases node_count(self)
 
   :trunk(trunk, crown) = self else return self
   spelled_out(trunk.path, trunk.sides, crown).opened()
@@ -172,6 +175,8 @@ fn TreeClock.along(self, path: Frozen<Digits>) -> Parts {
     count_at(result.crown, point) == count_at(self, point.in_interval(path))
   }
 
+  claim are_no_larger(result.trunk.sides, result.crown, self)
+
   if self is :trunk(trunk, crown) and trunk.path == path { return Parts { trunk, crown, added: 0 } }
   var sides = List<TreeClock>()
   sides.reserve(path.size)
@@ -187,6 +192,8 @@ fn TreeClock.add_sides(self, path: [u8], edit sides: List<TreeClock>) -> (TreeCl
   }
 
   claim result.0 is :flat(_) or leaves_in(sides[depth..]) + leaf_count(result.0) <= leaf_count(self)
+  claim are_no_larger(sides[depth..], result.0, self)
+  decreases node_count(self)
 
   first = path.first() else return (self, 0)
   match self {
@@ -253,6 +260,11 @@ spec fn node_count(clock: TreeClock) -> Int {
   }
 }
 
+spec fn are_no_larger(sides: [TreeClock], crown: TreeClock, whole: TreeClock) -> Bool {
+  node_count(crown) <= node_count(whole)
+    and every side in sides { node_count(side) <= node_count(whole) }
+}
+
 // The half of a clock that a digit picks.
 spec fn half_of(clock: TreeClock, digit: u8) -> TreeClock {
   claim every point: Point {
@@ -286,25 +298,24 @@ pub spec fn maximum(a: TreeClock, b: TreeClock) -> TreeClock {
 // Whether `other` has seen all that this clock has.
 pub fn TreeClock.is_covered_by(self, other: TreeClock) -> Bool {
   claim result == is_at_most(self, other)
+  decreases node_count(self) + node_count(other)
 
   if self is :flat(a) and other is :flat(b) { return a <= b }
-  if trunk_path(self, other) is some(path) { return @along(path).is_covered_by(other.along(path)) }
-  proof halves_of(self)
-  @left().is_covered_by(other.left()) and @right().is_covered_by(other.right())
-}
-
-fn Parts.is_covered_by(self, other: Parts) -> Bool {
-  proved require @trunk.path == other.trunk.path
-  claim result == is_at_most(@clock(), other.clock())
-
-  proof compare_by_parts(self, other)
-  if @trunk != other.trunk {
-    for at, side in @trunk.sides {
-      if not side.is_covered_by(other.trunk.sides[at]) { return false }
+  if trunk_path(self, other) is some(path) {
+    mine = @along(path)
+    theirs = other.along(path)
+    proof compare_by_parts(mine, theirs)
+    if mine.trunk != theirs.trunk {
+      for at, side in mine.trunk.sides {
+        if not side.is_covered_by(theirs.trunk.sides[at]) { return false }
+      }
     }
+
+    return mine.crown.is_covered_by(theirs.crown)
   }
 
-  @crown.is_covered_by(other.crown)
+  proof halves_of(self)
+  @left().is_covered_by(other.left()) and @right().is_covered_by(other.right())
 }
 
 pub fn TreeClock.compare(self, other: TreeClock) -> Order {
