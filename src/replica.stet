@@ -5,8 +5,9 @@ import ./point { Digits, Point, point_at }
 import ./slice { Slice, has_point, is_tidy, tidy_is_empty }
 
 // A point whose count an edit raised, and the count that it raised it to. In a fleet, no two edits
-// have the same mark, and a clock reaches an edit's mark exactly if it has seen that edit.
-pub data Mark { digits: Frozen<Digits>, count: Int }
+// have the same mark, and a clock reaches an edit's mark exactly if it has seen that edit. The
+// count comes first, so that `==` can tell most marks apart without reading their digits.
+pub data Mark { count: Int, digits: Frozen<Digits> }
 
 pub spec fn reaches(clock: TreeClock, mark: Mark) -> Bool {
   count_at(clock, point_at(mark.digits)) >= mark.count
