@@ -25,7 +25,7 @@ The same options and `--seed` give the same run. The report has:
   begin 0.01 in binary, from a quarter up to a half. Each one makes later clocks larger for good, by
   about 8 counters at the defaults.
 
-The default run takes under a second, and 500 clones with 300 devices at a time take about 3. Each
+The default run takes under a second, and 500 clones with 300 devices at a time take about 2. Each
 message carries its sender's clock and all of its settings, and takes time in proportion to them.
 
 ## Scripts
@@ -63,11 +63,6 @@ the reason, and exit code 2.
                             Stranded: 0.1*, as a was destroyed
                             Lost edits: a#2
 
-A script of 100,000 lines with 20 devices at a time takes about 2 seconds, or 3 with 1,000 settings,
-or 8 if it strands a slice every fifty lines. Two extremes are slower. With 28,000 different
-settings it takes a minute. And a slice has a digit for each time that it's been halved, so a chain
-of 5,000 clones, each from the one before, prints 50 MB and takes 35 seconds.
-
 ### Reclaiming a slice
 
 `reclaim B` prints `0 reclaims SLICE from B`. No message is sent, and device 0's settings stay as
@@ -87,6 +82,27 @@ gossip before it's wiped:
     destroy a               a is destroyed
     reclaim a               0 reclaims 0.1* from a
 
+### Time and memory
+
+A script's time grows about as fast as its output. A slice is printed with a digit for each time
+that it's been halved. So if a lab keeps halving the same slices, twice the clones print about four
+times as much, take up to five times as long, and need up to about four times the memory. These were
+measured on one core of a shared server, where times vary by a third or so.
+
+| Script | Lines | Time | Memory | Output |
+|-|-|-|-|-|
+| 20 devices clone, edit, gossip and retire at random, with 8 settings | 100,000 | 0.7 s | 70 MB | 7 MB |
+| The same, but a tenth of the clones are stranded | 100,000 | 4 s | 120 MB | 20 MB |
+| The first, with 1,000 settings | 100,000 | 1.5 s | 120 MB | 32 MB |
+| The first, with 26,000 settings | 100,000 | 14 s | 1.7 GB | 385 MB |
+| A pool of 18 clones: one is cloned, the new one edits, and one retires at random | 99,964 | 12 s | 150 MB | 219 MB |
+| That pool, but its clones are destroyed and reclaimed | 99,929 | 12 s | 80 MB | 72 MB |
+| That pool, but it's always the oldest that retires | 99,964 | 40 s | 230 MB | 363 MB |
+| 8,000 clones of a base image each edit, gossip, and are destroyed and reclaimed | 40,002 | 8 s | 1.2 GB | 129 MB |
+| 5,000 clones of device 0 each make 11 edits, gossip and are destroyed | 70,000 | 1.4 s | 360 MB | 39 MB |
+| A chain of 5,000 clones each make 18 edits and the next clone, and retire | 100,000 | 5 s | 490 MB | 52 MB |
+| 15,000 handovers in a row are lost | 30,000 | 0.6 s | 560 MB | 227 MB |
+
 ## How a handover works
 
 A device gives a slice up before it sends it, and never takes it back. Whoever accepts the slice
@@ -99,10 +115,11 @@ When device 0 reclaims a slice, it takes the destroyed device's counts in that s
 it doesn't seem to have seen that device's other edits. It keeps the rest of that clock apart, just
 to recognize repeats, and passes it on with each handover until its own clock has caught up.
 
-In src/, `slice` and `clock` are the trees, `replica` is a device's settings, and `device` is the
-protocol. `fleet` holds all the devices and messages, and states the main rules. `ledger` and
-`history` prove them. `network`, `lab`, `tally` and `report` are the random simulation, and
-`command` and `script` read and follow a script. `point_index` finds the edits in a slice.
+In src/, `slice` and `clock` are the trees, `replica` is a device's settings, `merging` merges two
+devices' edits, and `device` is the protocol. `fleet` holds all the devices and messages, and states
+the main rules. `ledger` and `history` prove them. `network`, `lab`, `tally` and `report` are the
+random simulation, and `command` and `script` read and follow a script. `point_index` finds the
+edits in a slice.
 
 ## What's proved
 
@@ -136,6 +153,8 @@ These smaller facts are proved too:
 
 - A slice can always be split in two, and simplifying a clock never makes it larger.
 - A device keeps its first point when it makes a clone.
+- A line that has a stray CR is never skipped, or read as a command. Cutting the input into lines is
+  only tested.
 - When a random run checks a device for conflicts, it finds just the edits that are held beside a
   rival.
 - In the table of clock sizes, each round adds the clock of every device that has a slice to its
@@ -164,5 +183,8 @@ overflows or a tree that's too deep.
 - That each part of the line is either shown with a device or listed as stranded, and never both.
   That's checked after each line of the random scripts that reclaim slices.
 - That an edit is recorded at the first point of one of its device's intervals.
-- That the time for a message grows no faster than the lab does, and that several long scripts take
-  seconds. REVIEWS.md has some that take far more time and memory.
+- That a script that exits with 0 has had all of its commands carried out, however its lines end.
+- That the time for a message grows no faster than the lab does, and a script's time no faster than
+  its output, each to within a factor of two.
+- That four of the scripts in the table of times take under 20 seconds and 4 GB: the first pool, the
+  base image, the clones of device 0 and the chain.
