@@ -2,15 +2,19 @@
 
 A device lab clones and discards hundreds of emulators that all edit shared settings. With interval
 tree clocks, each clone takes part of its parent's slice of the number line, records its edits
-there, and returns the slice when it retires, so nobody keeps a counter for every past device. This
-program has the rules that each device follows, and a command that simulates a lab with crashes and
-an unreliable network, at random or from a script.
+there, and returns the slice when it retires. This program has the rules that each device follows,
+and a command that simulates a lab with crashes and an unreliable network, at random or from a
+script.
+
+Clocks stay small if slices are put back together. **Some ways of running a lab make them grow with
+the number of past devices, even if nothing is stranded.** See
+[Keeping clocks small](#keeping-clocks-small).
 
 ## Running it
 
     stet build
     tmp/main                                  # 500 clones, 20 devices at a time, with some faults
-    tmp/main --clones 5000 --crash-every 0    # clocks don't grow with the number of past devices
+    tmp/main --clones 5000 --crash-every 0    # every slice comes back
     tmp/main --loss 60 --patience 5           # many handovers are lost
     tmp/main --clones 3 --trace               # every event
     tmp/main --script < incident.txt          # follow a script
@@ -103,6 +107,25 @@ measured on one core of a shared server, where times vary by a third or so.
 | A chain of 5,000 clones each make 18 edits and the next clone, and retire | 100,000 | 5 s | 490 MB | 52 MB |
 | 15,000 handovers in a row are lost | 30,000 | 0.6 s | 560 MB | 227 MB |
 
+## Keeping clocks small
+
+A clock has a counter for each piece of the line that has a count of its own. Two halves of a slice
+go back to one counter once one device holds them both. So clocks grow with the number of past
+devices whenever a lab keeps halving slices, and the halves don't meet again. These are the ways
+that we know of, with the size of device 0's last clock in the scripts above.
+
+| Clocks grow if a lab | Why | Counters | To avoid it |
+|-|-|-|-|
+| Keeps one base image, and destroys and reclaims its clones | Each slice goes to device 0 and not to the base, whose own is halved again | 8,002 after 8,000 clones | Retire the base after every 20 clones, and make a new one from device 0 (22 counters). Or retire the clones (3), or make them from device 0 (2) |
+| Keeps a pool whose clones are only made from each other | When a parent retires before its clone, their slices drain to device 0, and the pool halves what's left | 2,729 after 33,333 clones | Make every clone from device 0 (18 counters), or some of them. With every 19th, the clock ends with 46, though it passes 150 on the way |
+| Makes each clone from the one before, which retires | Each slice is half of the last, and the other half goes to device 0 | 5,001 after 5,000 clones | Now and then, retire the last clone, and start a new chain from device 0 |
+| Destroys clones and doesn't reclaim them, or loses handovers | A stranded slice never meets its other half | 5,001 after 5,000 clones | Retire clones, or have each gossip to device 0 before it's destroyed, and reclaim it. Deliver every handover |
+
+In the first three, the growth isn't for good. Once the base, the pool or the chain has all retired,
+device 0's clock is one counter again. But a slice whose handover or edit is lost stays stranded. A
+random run makes clones from device 0 too, so if nothing is stranded, its clocks stay at about 60
+counters at the defaults, even after 100,000 clones.
+
 ## How a handover works
 
 A device gives a slice up before it sends it, and never takes it back. Whoever accepts the slice
@@ -182,6 +205,8 @@ overflows or a tree that's too deep.
   model that has no clocks. The clock sizes that `show` prints are only checked in examples.
 - That each part of the line is either shown with a device or listed as stranded, and never both.
   That's checked after each line of the random scripts that reclaim slices.
+- That each of the four ways of running a lab makes clocks grow, and that the advice keeps them
+  small. That's tested with a few hundred clones, and the larger figures were measured.
 - That an edit is recorded at the first point of one of its device's intervals.
 - That a script that exits with 0 has had all of its commands carried out, however its lines end.
 - That the time for a message grows no faster than the lab does, and a script's time no faster than
