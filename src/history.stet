@@ -228,7 +228,7 @@ pub proof fn merging_accounts_for_all(
       and (not b_seen.has(number) or has_setting(b.edits, past.made.setting))
   } by {
     setting_is_held(a.edits, a_seen, edits, number)
-    setting_is_held(b.edits, b_seen, edits, number)
+    setting_is_held(b.edits, b_seen, edits, number)  // The reason is the same for each side.
   }
 
   prove holds_known_settings(a, b.edits) and holds_known_settings(b, a.edits)
