@@ -1,43 +1,36 @@
 # Notes
 
-## Open questions about the spec
-
-None.
-
 ## Rules that must always hold
 
-1. No two devices ever own overlapping slices, however often or late a handover is repeated.
-2. One edit's clock is before another's exactly when the second edit had seen the first.
-3. A silent device's slice is never given to another device, however long the silence lasts.
-4. An edit is only replaced by an edit to the same setting that had seen it. Edits that hadn't
-   seen each other are all kept, and shown as a conflict.
+1. No two devices ever own overlapping slices, however often or late a handover is repeated. Each
+   part of the number line is either held by one device or reported as stranded, and never both.
+2. A silent device's slice is never given to another device, however long the silence lasts.
+3. One edit's clock is before another's exactly when the second edit had seen the first. So a
+   script's `compare` gives the true history, even for lost edits.
+4. An edit is only replaced by an edit to the same setting that had seen it. No value wins a
+   conflict: edits that hadn't seen each other are all kept, and shown as a conflict.
 5. Devices that come and go leave nothing behind: once every slice is back, the clock is one counter.
-6. Every part of the number line is either held by a device or reported as stranded, and never both.
-7. If a random run loses no message and no device crashes, every slice comes back, whatever the
+6. If a random run loses no message and no device crashes, every slice comes back, whatever the
    patience.
-8. A script's `compare` gives the true history, even for lost edits.
-9. A script's ending lists exactly the edits that no remaining device, running or down, has seen.
-10. A script that exits with 0 has had every one of its commands carried out.
-11. A `reclaim` is refused while the slice has an edit that device 0 hasn't seen. If that edit is
-    lost for good, the slice stays stranded.
+7. A script's ending lists exactly the edits that no remaining device, running or down, has seen.
+   So an edit that only an undelivered message has seen is lost.
+8. A script that exits with 0 has had every one of its commands carried out.
+9. A `reclaim` is refused while the slice has an edit that device 0 hasn't seen. If that edit is
+   lost for good, the slice stays stranded.
 
 ## Other rules
 
 ### In every lab
 
-- Device 0 starts with the whole line. It never retires, and is never destroyed.
-- A slice goes back to whoever now holds the first point of the parent's slice. If nobody answers
-  for that, it goes to the holder of a lower point, who needn't be an ancestor, and in the end to
-  device 0.
+- Device 0 never retires, and is never destroyed.
+- If nobody answers for the first point of a retiring device's parent, the slice goes to the holder
+  of a lower point, who needn't be an ancestor, and in the end to device 0.
 - A clone can't edit or be cloned until its slice arrives.
-- A stranded slice adds to every clock for good, unless a script reclaims it. One whose handover was
-  never accepted can't be reclaimed.
 - Nothing limits how often a slice is halved. Each lost handover halves the parent's again, so time,
   memory and output grow with the square of the number that are lost in a row.
 - A device that crashes either comes back with its latest state, or never comes back. Restoring an
   older snapshot, or running one snapshot twice, would copy its slice. A lab must make each copy a
   clone, with a name that it has never used.
-- No value wins a conflict. All stay until a device that has seen them edits that setting.
 
 ### In a random run
 
@@ -48,12 +41,12 @@ None.
   rounds, and asks the last one, device 0, for as long as it takes.
 - An heir knows how long a message can take, and stays for twice `--delay` rounds after it answers,
   so that the slice can reach it. It can't retire meanwhile, so clones last longer than
-  `--lifetime`, and much longer if that's short or `--delay` is long. Only rule 7 depends on that.
+  `--lifetime`, and much longer if that's short or `--delay` is long. Only rule 6 depends on that.
 - A handover that's no longer being resent is still accepted if a copy arrives.
 - A message is repeated at most once, up to 20 times `--delay` rounds later.
 - Each device gossips once a round, to one other at random. Edits that a device hadn't passed on
   when it died are lost.
-- An edit counts as in conflict if some device, at its turn in a round, held it beside a rival.
+- A device is checked for conflicts once a round, at its turn.
 - A run ends when every clone has gone and no message is on its way. The final values are device 0's.
 - The report shows only the first interval of a slice that has three or more. `--trace` has them all.
 - A run exits with 0 whatever was stranded, and with 2 for a bad option.
@@ -61,21 +54,16 @@ None.
 ### In a script
 
 - `--script` with any other option exits with 2, even if that's `--help` or has its default value.
-- There are no rounds. Nothing times out, or is resent or acknowledged, and an heir may retire
-  straight away.
-- A retiring device passes over devices that are down. It and its heir share all that they've seen,
-  even if the return never arrives. The return goes to whoever holds the heir's first point when it
-  does arrive.
+- A retiring device passes over devices that are down. It and its heir share all that they've seen
+  even if the return never arrives, and the heir may retire straight away.
 - A clone that has no slice yet can still gossip, hear gossip, crash and be destroyed.
-- What only an undelivered message has seen is lost.
 - For `reclaim`, an edit is in just one slice. It's recorded at the first point of one of the
   intervals that its device had then, and goes wherever that point goes. So it may have been made by
   an earlier holder, and it counts even if it has been replaced. The refusal names the newest.
 - Device 0 sees no edit by reclaiming a slice. Edits that the destroyed device had seen, and that
   are recorded elsewhere, don't stop the `reclaim`.
-- A return that a destroyed device had accepted is a repeat to whoever holds its address later. To
-  know that, they keep that device's last clock beside their own, until their own has caught up when
-  a slice arrives. `show` doesn't count it.
+- A return that a destroyed device had accepted is a repeat to whoever holds its address later.
+  `show` doesn't count the clock that they keep in order to know that.
 - Any word can be a name, even `as`. A label may be the same word as a device's name.
 - Only spaces and tabs separate words. A line that isn't UTF-8 is malformed, unless it's a comment.
 - `show` writes a number of counters without commas, unlike a random run's report.
