@@ -250,3 +250,49 @@ test "each clone in a chain makes the next, and retires" with scenarios {
     """
   check_script(input, output)
 }
+
+// The device and the label are both named `as`, and the last line has no LF.
+test "a slice that's in three pieces is stranded whole" with scenarios {
+  input = """
+    clone 0 as
+    clone as b
+    clone b c
+    clone c d
+    clone d e
+    destroy b
+    destroy d
+    set e k v
+    retire e
+    retire c
+    show as
+    retire as as as
+    """
+  output = """
+    0 makes clone as, and sends it 0.1*
+    as accepts 0.1*
+    as makes clone b, and sends it 0.11*
+    b accepts 0.11*
+    b makes clone c, and sends it 0.111*
+    c accepts 0.111*
+    c makes clone d, and sends it 0.1111*
+    d accepts 0.1111*
+    d makes clone e, and sends it 0.11111*
+    e accepts 0.11111*
+    b is destroyed
+    d is destroyed
+    e#1 sets k to v
+    e retires, and sends 0.11111* to c
+    c accepts 0.11111*
+    c retires, and sends 0.1110* 0.11111* to as
+    as accepts 0.1110* 0.11111*
+    as has 0.10* 0.1110* 0.11111*, and a clock of 6 counters
+      k: v (e#1)
+    as retires, and sends 0.10* 0.1110* 0.11111* to 0
+    Stranded: 0.10* 0.1110* 0.11111*, as a handover from as was lost
+    Stranded: 0.110*, as b was destroyed
+    Stranded: 0.11110*, as d was destroyed
+    Lost edits: none
+
+    """
+  check_script(input, output)
+}
