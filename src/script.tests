@@ -190,6 +190,9 @@ test "each reason to refuse a reclaim" {
   expect refusal("clone 0 a; {each("retire a", "retire a as x")}; reclaim a") == "a has retired"
   expect refusal("clone 0 a as x; destroy a; reclaim a") == "a had no slice"
   expect refusal("clone 0 a; destroy a; crash 0; reclaim a") == "0 is down"
+  expect refusal("clone 0 a; set a k v; destroy a; reclaim a")
+    == "0 hasn't seen a#1, which is recorded in a's slice"
+  expect refusal("clone 0 a; destroy a; reclaim a; reclaim a") == "a's slice has been reclaimed"
 
   // The same slice is stranded again, but not by the same device.
   expect refusal("clone 0 a; destroy a; reclaim a; clone 0 b; destroy b; reclaim a")
