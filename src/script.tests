@@ -1,25 +1,27 @@
-import random
+// A script that has run, and what its last command printed.
+data Played { script: Script, last_output: List<Text> }
 
-// Runs the commands, which are separated by semicolons here, and returns what the last one printed.
-fn last_output(commands: Str) -> List<Text> {
-  var script = Script.new(), output = List<Text>()
-  for line in commands.split(';') { output = script.run(line) }
-  output
+// Runs the commands, which are separated by semicolons here.
+fn play(commands: Str) -> Played {
+  var script = Script.new(), last_output = List<Text>()
+  for line in commands.split(';') { last_output = script.run(line) }
+  Played { script, last_output }
 }
 
-fn ending_of(commands: Str) -> List<Text> {
-  var script = Script.new()
-  for line in commands.split(';') { _ = script.run(line) }
-  script.ending()
-}
+fn last_output(commands: Str) -> List<Text> { play(commands).last_output }
+
+fn ending_of(commands: Str) -> List<Text> { play(commands).script.ending() }
 
 // Returns why the last command is refused, after all the others have run.
 fn refusal(commands: Str) -> Text {
-  var script = Script.new()
   lines = commands.split(';').list()
-  for line in lines[..lines.size - 1] { _ = script.run(line) }
+  var script = play(lines[..lines.size - 1].join(";")).script
   _ = script.run(lines[lines.size - 1]) catch e { return e.reason }
   "none"
+}
+
+pub fn first_clock_size(commands: [Text]) -> Int {
+  play(commands.join(";")).script.fleet.devices[first_name].replica.clock.counters()
 }
 
 test "a message arrives at once, unless it has a label" {
@@ -217,70 +219,4 @@ test refusal {
   "restart 0"                       => "0 is running"
   "retire 0"                        => "device 0 can't retire"
   "destroy 0"                       => "device 0 can't be destroyed"
-}
-
-fn first_clock_size(commands: [Text]) -> Int {
-  var script = Script.new()
-  for line in commands.join(";").split(';') { _ = script.run(line) }
-  script.fleet.devices[first_name].replica.clock.counters()
-}
-
-// The clone makes an edit, tells device 0, and ends by the given commands.
-fn short_life(parent: Str, clone: Str, ending: [Str]) -> Text {
-  last = ending.map(verb => "{verb} {clone}").join("; ")
-  "clone {parent} {clone}; set {clone} k v; gossip {clone} 0; {last}"
-}
-
-fn size_after_clones(count: Size, parent: Str, ending: [Str]) -> Int {
-  var lab: List<Text> = ["clone 0 base"]
-  for at in 0..count { lab.push(short_life(parent, "d{at}", ending)) }
-  first_clock_size(lab)
-}
-
-test "a clock grows with each slice that's stranded, or that doesn't go back to its parent" {
-  clones = each(100, 200)
-  expect size_after_clones(clones, "0", ["destroy"]) == clones + 2
-  expect size_after_clones(clones, "base", ["destroy", "reclaim"]) == clones + 2
-  expect size_after_clones(clones, "base", ["retire"]) == 3
-  expect size_after_clones(clones, "0", ["destroy", "reclaim"]) == 2
-}
-
-test "replacing a base image after every 20 clones keeps a clock to 22 counters" {
-  var lab = List<Text>()
-  for base in 0..10 {
-    lab.push("clone 0 b{base}")
-    for at in 0..20 {
-      lab.push(short_life("b{base}", "d{base}-{at}", ["destroy", "reclaim"]))
-    }
-
-    expect first_clock_size(lab) == 22
-    lab.push("retire b{base}")
-    expect first_clock_size(lab) == 1
-  }
-}
-
-// Each new clone takes the place of one in the pool. A pool of one is a chain.
-fn size_after_pool(pool: Size, clones: Size, from_first_every: Int) -> Int {
-  var rng = random.new(1), live = List.filled_by(pool, at => "d{at}")
-  var lab = live.map(word => "clone 0 {word}")
-  for at in pool..clones {
-    parent = if at % from_first_every == 0 { "0" } else { live[rng.below(pool)] }
-    done = rng.below(pool)
-    lab.push("clone {parent} d{at}; set d{at} k v; retire {live[done]}")
-    live[done] = "d{at}"
-  }
-
-  first_clock_size(lab)
-}
-
-test "a chain makes a clock grow, unless it starts again from device 0" {
-  clones = each(100, 200)
-  expect size_after_pool(1, clones, clones) == clones + 1
-  expect size_after_pool(1, clones, 20) == 21
-}
-
-test "a pool makes a clock grow, unless its clones are made from device 0" {
-  expect size_after_pool(4, 600, 600) >= size_after_pool(4, 300, 300) + 50
-  expect size_after_pool(4, each(300, 600), 1) <= 6
-  expect size_after_pool(4, each(300, 600), 5) <= 30
 }
