@@ -1,20 +1,4 @@
-data Run { lab: Lab, entries: List<Entry> }
-
-fn run(plan: Plan) -> Run {
-  var lab = Lab.new(plan), entries = List<Entry>()
-  while not lab.is_done() {
-    entries.append(lab.step())
-    expect lab.fleet.devices.size <= plan.devices
-  }
-
-  Run { lab, entries }
-}
-
-fn Run.count(self, is_wanted: fn(Event) -> Bool) -> Int {
-  @entries.count(entry => is_wanted(entry.event))
-}
-
-const small = Plan { clones: 20, devices: 6, lifetime: 10, settings: 2, edit_every: 5 }
+import ./runs { run, small }
 
 fn check_that_all_comes_back(plan: Plan) {
   done = run(Plan { ..plan, loss: 0, crash_every: 0 })

@@ -1,4 +1,5 @@
 import ./lab { Plan }
+import ./runs { Run, run }
 
 test final_value {
   []           => "none (every edit was lost)"
@@ -33,27 +34,11 @@ test action {
 }
 
 // The rest of this file works a report's figures out again from the run's events, with no Tally.
-data Run { lab: Lab, entries: List<Entry>, report: Text }
-
-fn run(plan: Plan) -> Run {
-  var lab = Lab.new(plan), tally = Tally {}, entries = List<Entry>()
-  while not lab.is_done() {
-    latest = lab.step()
-    tally.add_round(lab, latest)
-    entries.append(latest)
-  }
-
-  Run { lab, entries, report: summary(lab, tally) }
-}
-
-fn Run.count(self, is_wanted: fn(Event) -> Bool) -> Int {
-  @entries.count(entry => is_wanted(entry.event))
-}
 
 // Returns the lines from a heading up to the next blank one, with single spaces between columns.
 fn Run.section(self, heading: Str) -> List<Text> {
   var lines = List<Text>()
-  for line in @report.lines() {
+  for line in summary(@lab, @tally).lines() {
     if lines.is_empty() and not line.starts_with(heading) { continue }
     if line.is_empty() { break }
     lines.push(line.words().list().join(" "))

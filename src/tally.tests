@@ -1,20 +1,9 @@
 import ./fleet { first_name }
 import ./lab { Plan }
 import ./network { Percent }
+import ./runs { Run, run, small }
 
-data Run { lab: Lab, tally: Tally }
-
-fn run(plan: Plan) -> Run {
-  var lab = Lab.new(plan), tally = Tally {}
-  while not lab.is_done() {
-    entries = lab.step()
-    tally.add_round(lab, entries)
-  }
-
-  Run { lab, tally }
-}
-
-const small = Plan { clones: 20, devices: 6, lifetime: 10, settings: 2, edit_every: 5, patience: 5 }
+const impatient = Plan { ..small, patience: 5 }
 
 type Loss = Int where 0 <= it <= 70
 
@@ -25,7 +14,7 @@ test "what's held and what's stranded make up the line, with no overlap" (
   fatal: Percent,
 ) {
   set_time_limit(120s)
-  Run { lab, tally } = run(Plan { ..small, seed, loss, repeat, fatal, crash_every: 30 })
+  Run { lab, tally, .. } = run(Plan { ..impatient, seed, loss, repeat, fatal, crash_every: 30 })
   var line = lab.fleet.devices[first_name].slice, total = line.share()
   for stranded in tally.stranded {
     line = line.union(stranded.slice)
@@ -37,23 +26,23 @@ test "what's held and what's stranded make up the line, with no overlap" (
 }
 
 test "each lost grant strands half of what the first device had left" {
-  tally = run(Plan { ..small, clones: 3, loss: 100, crash_every: 0 }).tally
+  tally = run(Plan { ..impatient, clones: 3, loss: 100, crash_every: 0 }).tally
   expect tally.stranded.map(each => (each.cause, each.slice.share()))
     == [(:lost_grant(1), 0.5), (:lost_grant(2), 0.25), (:lost_grant(3), 0.125)]
 }
 
 test "a device that's on its own has no conflicts, and busy ones do" {
-  alone = run(Plan { ..small, clones: 3, loss: 100, edit_every: 1 }).tally
+  alone = run(Plan { ..impatient, clones: 3, loss: 100, edit_every: 1 }).tally
   expect alone.settings.size == 2
     and alone.settings.all((_, counts) => counts.in_conflict.is_empty())
 
-  busy = run(small).tally
+  busy = run(impatient).tally
   expect busy.settings.all((_, counts) => 2 <= counts.in_conflict.size <= counts.edits)
 }
 
-test "clocks don't grow with the number of past devices" {
+test "in a random run of 300 clones with no loss or crash, clocks stay within 3 counters a device" {
   set_time_limit(120s)
-  tally = run(Plan { ..small, clones: 300, patience: 20, loss: 0, crash_every: 0 }).tally
+  tally = run(Plan { ..small, clones: 300, loss: 0, crash_every: 0 }).tally
   expect tally.periods.size == 11
   expect tally.periods.all(period => period.most_counters <= 3 * small.devices)
 }
@@ -68,7 +57,7 @@ test "each period has the clock sizes of its own rounds, and ends with its share
   clones: FewClones,
 ) {
   set_time_limit(120s)
-  var lab = Lab.new(Plan { ..small, seed, clones, crash_every: 30 }), tally = Tally {}
+  var lab = Lab.new(Plan { ..impatient, seed, clones, crash_every: 30 }), tally = Tally {}
   var rounds = List<Sample>()
   while not lab.is_done() {
     entries = lab.step()
