@@ -1,17 +1,19 @@
 #!/bin/bash
+# Measures how the time of a script grows, in the built program, $PROGRAM.
+#
 # However a lab makes and ends its clones, a script's time should grow no faster than its output.
 # This runs each way with 1,000 clones and with 4,000, and compares CPU times, so it doesn't depend
 # on how fast the machine is.
 set -eu
 export LC_ALL=C
 TIMEFORMAT=%3U
+random=$(cat "$(dirname "$0")/random.awk")
 
 # Takes the number of clones, who makes each, how each ends, and whether each has its own setting.
 write_script() {
-  awk -v clones="$1" -v parent="$2" -v end="$3" -v settings="$4" '
-    function below(n) { seed = seed * 16807 % 2147483647; return seed % n }
+  awk -v clones="$1" -v parent="$2" -v end="$3" -v settings="$4" "$random"'
     BEGIN {
-      seed = 1; size = parent == "pool" ? 8 : 1
+      size = parent == "pool" ? 8 : 1
       print "clone 0 base"
       for (i = 0; i < size; i++) { live[i] = "d" i; print "clone base d" i }
       for (; i < clones; i++) {

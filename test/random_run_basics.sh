@@ -1,5 +1,6 @@
 #!/bin/sh
-# Runs the built program, $PROGRAM, on a lab of the default size.
+# Tries random runs of the built program, $PROGRAM, at about the default size: the report's parts,
+# that a run repeats, that slices come back, --help and a bad option.
 set -eu
 
 expect_text() {

@@ -1,15 +1,21 @@
 #!/bin/sh
-# Runs the built program, $PROGRAM, on scripts of 100,000 lines with 20 devices at a time.
+# Checks how scripts of up to 100,000 lines end, in the built program, $PROGRAM. First come busy labs
+# whose commands are drawn at random, and then labs that each take one thing to an extreme.
 set -eu
+random=$(cat "$(dirname "$0")/random.awk")
+
+# Each script takes under 10 s of CPU time, so this leaves room for a slow machine.
+run() { (ulimit -t 40 && "$PROGRAM" --script < script > out); }
+
+# --- Busy labs: 100,000 lines, with 20 devices at a time ---
 
 # Takes the number of settings, the percent of clones that are destroyed and don't retire, and 1 if
 # their slices are reclaimed.
-write_script() {
-  awk -v settings="$1" -v destroyed="$2" -v reclaims="${3:-0}" '
-    function below(n) { seed = seed * 16807 % 2147483647; return seed % n }
+write_busy_lab() {
+  awk -v settings="$1" -v destroyed="$2" -v reclaims="${3:-0}" "$random"'
     function say(line) { print line; lines++ }
     BEGIN {
-      seed = 1; live[0] = "0"; count = 1
+      live[0] = "0"; count = 1
       while (lines < 100000) {
         kind = below(100); at = below(count); a = live[at]; b = live[below(count)]
         if (kind < 20 && count < 20) {
@@ -40,29 +46,28 @@ write_script() {
     }' > script
 }
 
-# Each takes under 10 s of CPU time, so this leaves room for a slow machine.
-run() { (ulimit -t 40 && "$PROGRAM" --script < script > out); }
-
 # Every slice comes back, however many settings there are.
 for settings in 8 1000; do
-  write_script "$settings" 0
+  write_busy_lab "$settings" 0
   run
   [ "$(grep '^0 has ' out | tail -n 1)" = '0 has 0.*, and a clock of 1 counter' ]
   [ "$(tail -n 2 out)" = "$(printf 'Stranded: none\nLost edits: none')" ]
 done
 
 # Hundreds of slices are stranded, so clocks have thousands of counters.
-write_script 8 10
+write_busy_lab 8 10
 run
 [ "$(grep -c '^Stranded: .* was destroyed$' out)" = "$(grep -c '^destroy ' script)" ]
 grep -q 'a clock of [0-9]\{4\} counters$' out
 tail -n 1 out | grep -q '^Lost edits: d'
 
 # Every clone is destroyed, and its slice is reclaimed.
-write_script 8 100 1
+write_busy_lab 8 100 1
 run
 [ "$(grep '^0 has ' out | tail -n 1)" = '0 has 0.*, and a clock of 1 counter' ]
 [ "$(tail -n 2 out)" = "$(printf 'Stranded: none\nLost edits: none')" ]
+
+# --- Extremes: many lost edits, reclaims or settings, and a long chain of clones ---
 
 # 50,000 lost edits don't slow down the reclaiming of other slices.
 awk 'BEGIN {

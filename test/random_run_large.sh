@@ -1,5 +1,6 @@
 #!/bin/sh
-# Runs the built program, $PROGRAM, on large labs.
+# Checks that random runs of the built program, $PROGRAM, finish with hundreds of devices at once,
+# or with a thousand lost handovers.
 set -eu
 
 # Hundreds of devices at once.

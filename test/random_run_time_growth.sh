@@ -1,4 +1,6 @@
 #!/bin/bash
+# Measures how the time of a random run grows, in the built program, $PROGRAM.
+#
 # A message carries its sender's clock and edits, so it may take longer in proportion to those, but
 # no more. This makes each option that sizes a lab 16 times as demanding, and compares CPU times,
 # so it doesn't depend on how fast the machine is.
