@@ -77,9 +77,9 @@ pub fn TreeClock.is_covered_by(self, other: TreeClock) -> Bool {
 
   if self is :flat(a) and other is :flat(b) { return a <= b }
   if trunk_path(self, other) is some(path) {
-    mine = @along(path)
-    theirs = other.along(path)
-    proof compare_by_parts(mine, theirs)
+    mine = @aligned_to(path)
+    theirs = other.aligned_to(path)
+    proof compare_aligned(mine, theirs)
     if mine.trunk != theirs.trunk {
       for at, side in mine.trunk.sides {
         if not side.is_covered_by(theirs.trunk.sides[at]) { return false }
@@ -120,7 +120,7 @@ pub fn TreeClock.is_ahead_of(self, other: TreeClock, slice: Slice) -> Bool {
       @opened().is_ahead_of(other.opened(), slice)
     :halves(left, right) =>
       @left().is_ahead_of(other.left(), left) or @right().is_ahead_of(other.right(), right)
-    :within(path, inner) => @along(path).crown.is_ahead_of(other.along(path).crown, inner)
+    :within(path, inner) => @aligned_to(path).crown.is_ahead_of(other.aligned_to(path).crown, inner)
   }
 }
 
@@ -146,7 +146,10 @@ fn TreeClock.raised_to(self, other: TreeClock) -> TreeClock? {
     return if a < b { other } else { none }
   }
 
-  if trunk_path(self, other) is some(path) { return @along(path).raised_to(other.along(path)) }
+  if trunk_path(self, other) is some(path) {
+    return @aligned_to(path).raised_to(other.aligned_to(path))
+  }
+
   proof halves_of(other)
   left = @left().raised_to(other.left())
   right = @right().raised_to(other.right())
@@ -168,8 +171,8 @@ pub fn TreeClock.merge_within(self, other: TreeClock, slice: Slice) -> TreeClock
       @right().merge_within(other.right(), right),
     )
     :within(path, inner) => {
-      mine = @along(path)
-      from_trunk(mine.trunk, mine.crown.merge_within(other.along(path).crown, inner))
+      mine = @aligned_to(path)
+      from_trunk(mine.trunk, mine.crown.merge_within(other.aligned_to(path).crown, inner))
     }
   }
 }
@@ -232,11 +235,11 @@ fn TreeClock.simplified(self, owned: Slice) -> Simplified {
     :halves(owned_left, owned_right) =>
       @side_by_side(@left().simplified(owned_left), @right().simplified(owned_right))
     :within(path, inner) => {
-      parts = @along(path)
-      crown = parts.crown.simplified(inner)
+      aligned = @aligned_to(path)
+      crown = aligned.crown.simplified(inner)
       Simplified {
-        lowest: parts.trunk.lowest_with(crown.lowest),
-        clock: crown.clock.map(new => from_trunk(parts.trunk, new)),
+        lowest: aligned.trunk.lowest_with(crown.lowest),
+        clock: crown.clock.map(new => from_trunk(aligned.trunk, new)),
       }
     }
   }
@@ -256,8 +259,17 @@ fn TreeClock.side_by_side(self, take left: Simplified, take right: Simplified) -
   Simplified { clock: @with_halves(left.clock, right.clock), lowest }
 }
 
-// A clock with one interval raised. The cost is the branches that this added, and then its depth.
-type Growth { clock: TreeClock, cost: (Int, Int) }
+// A clock with one interval raised.
+type Growth { clock: TreeClock, cost: Cost }
+
+// How many branches it takes to raise an interval, and how deep that is. Branches count first.
+type Cost { added_branches: Int, depth: Int }
+
+Cost is Ordered
+
+fn Cost.plus(self, added_branches: Int, depth: Int) -> Cost {
+  Cost { added_branches: @added_branches + added_branches, depth: @depth + depth }
+}
 
 // Raises the interval of the slice that costs least, or returns none if the slice is empty.
 fn TreeClock.grow(self, owned: Slice) -> Growth? {
@@ -274,31 +286,25 @@ fn TreeClock.grow(self, owned: Slice) -> Growth? {
   proof slice_halves(owned)
   match owned {
     :empty => none
-    :whole => Growth { clock: :flat(@highest() + 1), cost: (0, 0) }
+    :whole => Growth { clock: :flat(@highest() + 1), cost: Cost { added_branches: 0, depth: 0 } }
     :halves(_, _) if self is :trunk(_, _) => @opened().grow(owned)
     :halves(owned_left, owned_right) => {
       added = if self is :flat(_) { 1 } else { 0 }
       in_left = @left().grow(owned_left)
       in_right = @right().grow(owned_right)
       if in_left is some(left) and not (in_right is some(right) and right.cost < left.cost) {
-        return Growth {
-          clock: @with_halves(left.clock, none),
-          cost: (left.cost.0 + added, left.cost.1 + 1),
-        }
+        return Growth { clock: @with_halves(left.clock, none), cost: left.cost.plus(added, 1) }
       }
 
       right = try in_right
-      Growth {
-        clock: @with_halves(none, right.clock),
-        cost: (right.cost.0 + added, right.cost.1 + 1),
-      }
+      Growth { clock: @with_halves(none, right.clock), cost: right.cost.plus(added, 1) }
     }
     :within(path, inner) => {
-      parts = @along(path)
-      crown = try parts.crown.grow(inner)
+      aligned = @aligned_to(path)
+      crown = try aligned.crown.grow(inner)
       Growth {
-        clock: from_trunk(parts.trunk, crown.clock),
-        cost: (crown.cost.0 + parts.added, crown.cost.1 + path.size),
+        clock: from_trunk(aligned.trunk, crown.clock),
+        cost: crown.cost.plus(aligned.added_branches, path.size),
       }
     }
   }

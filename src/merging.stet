@@ -264,8 +264,8 @@ fn Part.merge_rivals_on(self, path: [u8], edit merged: List<Edit>) {
 
   // Marks that end here are all at one point.
   if path.size < stride { return @merge_side_by_side(edit merged) }
-  my_clock = @my_clock.in_interval(path)
-  their_clock = @their_clock.in_interval(path)
+  my_clock = @my_clock.narrowed_to(path)
+  their_clock = @their_clock.narrowed_to(path)
   deeper = Part { ..self, my_clock, their_clock, depth: @depth + path.size }
   prove every made: Edit {
     if @has(made) {

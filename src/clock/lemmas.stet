@@ -24,7 +24,7 @@ proof fn slice_halves(slice: Slice) {
   }
 }
 
-// The count at a point of a clock that has these parts.
+// The count at a point of a clock that has this trunk and crown.
 spec fn count_in(path: [u8], sides: [TreeClock], crown: TreeClock, point: Point) -> Int {
   require sides.size == path.size
 
@@ -39,8 +39,8 @@ spec fn are_sides_at_most(a: [TreeClock], b: [TreeClock]) -> Bool {
   a.size == b.size and every at, side in a { is_at_most(side, b[at]) }
 }
 
-// Two clocks that have the same path can be compared part by part.
-proof fn compare_by_parts(a: Parts, b: Parts) {
+// Two clocks that are aligned to one path can be compared by their sides and their crowns.
+proof fn compare_aligned(a: Aligned, b: Aligned) {
   require a.trunk.path == b.trunk.path
   claim is_at_most(a.clock(), b.clock())
     == (are_sides_at_most(a.trunk.sides, b.trunk.sides) and is_at_most(a.crown, b.crown))

@@ -44,8 +44,8 @@ fn TreeClock.add_point_ahead_of(self, other: TreeClock, edit digits: Digits) -> 
 
   if self is :flat(a) and other is :flat(b) { return a > b }
   if trunk_path(self, other) is some(path) {
-    mine = @along(path)
-    theirs = other.along(path)
+    mine = @aligned_to(path)
+    theirs = other.aligned_to(path)
     if mine.trunk != theirs.trunk {
       return @opened().add_point_ahead_of(other.opened(), edit digits)
     }

@@ -41,13 +41,14 @@ fn TreeClock.opened(self) -> TreeClock {
   spelled_out(trunk.path, trunk.sides, crown).opened()
 }
 
-// A clock that's been taken apart along a path. That took `added` levels that it didn't have.
-type Parts { trunk: Frozen<Trunk>, crown: TreeClock, added: Int }
+// A clock that's been rewritten as a trunk with a given path, and a crown. Where the path goes
+// deeper than the clock did, that adds branches.
+type Aligned { trunk: Frozen<Trunk>, crown: TreeClock, added_branches: Int }
 
-spec fn Parts.clock(self) -> TreeClock { :trunk(@trunk, @crown) }
+spec fn Aligned.clock(self) -> TreeClock { :trunk(@trunk, @crown) }
 
 // This takes no time if the clock starts with a trunk that has the path.
-fn TreeClock.along(self, path: Frozen<Digits>) -> Parts {
+fn TreeClock.aligned_to(self, path: Frozen<Digits>) -> Aligned {
   claim result.trunk.path == path and has_same_counts(result.clock(), self)
   claim result.crown is :flat(_) or leaf_count(result.clock()) <= leaf_count(self)
   claim every point: Point {
@@ -56,11 +57,14 @@ fn TreeClock.along(self, path: Frozen<Digits>) -> Parts {
 
   claim are_no_larger(result.trunk.sides, result.crown, self)
 
-  if self is :trunk(trunk, crown) and trunk.path == path { return Parts { trunk, crown, added: 0 } }
+  if self is :trunk(trunk, crown) and trunk.path == path {
+    return Aligned { trunk, crown, added_branches: 0 }
+  }
+
   var sides = List<TreeClock>()
   sides.reserve(path.size)
-  (crown, added) = @add_sides(path, edit sides)
-  Parts { trunk: Frozen.of(Trunk { path, sides }), crown, added }
+  (crown, added_branches) = @add_sides(path, edit sides)
+  Aligned { trunk: Frozen.of(Trunk { path, sides }), crown, added_branches }
 }
 
 fn TreeClock.add_sides(self, path: [u8], edit sides: List<TreeClock>) -> (TreeClock, Int) {
@@ -89,15 +93,15 @@ fn TreeClock.add_sides(self, path: [u8], edit sides: List<TreeClock>) -> (TreeCl
   }
 }
 
-// Returns the clock's counts in the interval that has these digits.
-pub fn TreeClock.in_interval(self, path: [u8]) -> TreeClock {
+// Returns the counts in the interval that has these digits, as if that were the whole line.
+pub fn TreeClock.narrowed_to(self, path: [u8]) -> TreeClock {
   claim every point: Point {
     if point.steps_along(path) == path.size {
       count_at(result, point.below(path.size)) == count_at(self, point)
     }
   }
 
-  @along(Frozen.of(copy path)).crown
+  @aligned_to(Frozen.of(copy path)).crown
 }
 
 // Returns the path of a trunk that either clock starts with.
@@ -107,12 +111,12 @@ fn trunk_path(a: TreeClock, b: TreeClock) -> read Frozen<Digits>? {
   none
 }
 
-fn Parts.raised_to(self, other: Parts) -> TreeClock? {
+fn Aligned.raised_to(self, other: Aligned) -> TreeClock? {
   proved require @trunk.path == other.trunk.path
   claim (result is none) == is_at_most(other.clock(), @clock())
   claim if result is some(raised) { is_maximum(raised, @clock(), other.clock()) }
 
-  proof compare_by_parts(other, self)
+  proof compare_aligned(other, self)
   trunk = raised_trunk(@trunk, other.trunk)
   crown = @crown.raised_to(other.crown)
   if trunk is none and crown is none { return none }
