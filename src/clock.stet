@@ -3,6 +3,10 @@
 //
 // This follows "Interval Tree Clocks" by Almeida, Baquero and Fonte (2008). The trees have the
 // same shape as theirs, but each leaf holds its whole count, and not an offset from its parent's.
+//
+// Trunks are a speed-up for deep trees, and change no answer. An operation that meets one, or meets
+// a slice's `within`, hands over to its `deep_` twin in clock/trunks.stet. To follow the algorithm,
+// skip those lines.
 import ./point { Digits, Point, after, intervals_nest, point_at, shared_digits, trimmed }
 import ./slice { Slice, has_point }
 
@@ -73,22 +77,10 @@ pub spec fn leaf_count(clock: TreeClock) -> Int {
 // Whether `other` has seen all that this clock has.
 pub fn TreeClock.is_covered_by(self, other: TreeClock) -> Bool {
   claim result == is_at_most(self, other)
-  decreases node_count(self) + node_count(other)
+  decreases (node_count(self) + node_count(other), 1)
 
   if self is :flat(a) and other is :flat(b) { return a <= b }
-  if trunk_path(self, other) is some(path) {
-    mine = @aligned_to(path)
-    theirs = other.aligned_to(path)
-    proof compare_aligned(mine, theirs)
-    if mine.trunk != theirs.trunk {
-      for at, side in mine.trunk.sides {
-        if not side.is_covered_by(theirs.trunk.sides[at]) { return false }
-      }
-    }
-
-    return mine.crown.is_covered_by(theirs.crown)
-  }
-
+  if either_has_trunk(self, other) { return @deep_is_covered_by(other) }
   proof halves_of(self)
   @left().is_covered_by(other.left()) and @right().is_covered_by(other.right())
 }
@@ -116,11 +108,10 @@ pub fn TreeClock.is_ahead_of(self, other: TreeClock, slice: Slice) -> Bool {
   match slice {
     :empty => false
     :whole => not @is_covered_by(other)
-    :halves(_, _) if trunk_path(self, other) is not none =>
-      @opened().is_ahead_of(other.opened(), slice)
+    :halves(_, _) if either_has_trunk(self, other) => @deep_is_ahead_of(other, slice)
     :halves(left, right) =>
       @left().is_ahead_of(other.left(), left) or @right().is_ahead_of(other.right(), right)
-    :within(path, inner) => @aligned_to(path).crown.is_ahead_of(other.aligned_to(path).crown, inner)
+    :within(_, _) => @deep_is_ahead_of(other, slice)
   }
 }
 
@@ -146,10 +137,7 @@ fn TreeClock.raised_to(self, other: TreeClock) -> TreeClock? {
     return if a < b { other } else { none }
   }
 
-  if trunk_path(self, other) is some(path) {
-    return @aligned_to(path).raised_to(other.aligned_to(path))
-  }
-
+  if either_has_trunk(self, other) { return @deep_raised_to(other) }
   proof halves_of(other)
   left = @left().raised_to(other.left())
   right = @right().raised_to(other.right())
@@ -164,16 +152,12 @@ pub fn TreeClock.merge_within(self, other: TreeClock, slice: Slice) -> TreeClock
   match slice {
     :empty => self
     :whole => @merge(other)
-    :halves(_, _) if trunk_path(self, other) is not none =>
-      @opened().merge_within(other.opened(), slice)
+    :halves(_, _) if either_has_trunk(self, other) => @deep_merge_within(other, slice)
     :halves(left, right) => from_halves(
       @left().merge_within(other.left(), left),
       @right().merge_within(other.right(), right),
     )
-    :within(path, inner) => {
-      mine = @aligned_to(path)
-      from_trunk(mine.trunk, mine.crown.merge_within(other.aligned_to(path).crown, inner))
-    }
+    :within(_, _) => @deep_merge_within(other, slice)
   }
 }
 
@@ -223,7 +207,7 @@ fn TreeClock.simplified(self, owned: Slice) -> Simplified {
   match owned {
     :empty => @unchanged()
     :whole => @level(@highest())
-    :halves(_, _) if self is :trunk(_, _) => @opened().simplified(owned)
+    :halves(_, _) if self is :trunk(_, _) => @deep_simplified(owned)
     :halves(:whole, owned_right) => {
       neighbor = @right().simplified(owned_right)
       @side_by_side(@left().level(neighbor.lowest), neighbor)
@@ -234,14 +218,7 @@ fn TreeClock.simplified(self, owned: Slice) -> Simplified {
     }
     :halves(owned_left, owned_right) =>
       @side_by_side(@left().simplified(owned_left), @right().simplified(owned_right))
-    :within(path, inner) => {
-      aligned = @aligned_to(path)
-      crown = aligned.crown.simplified(inner)
-      Simplified {
-        lowest: aligned.trunk.lowest_with(crown.lowest),
-        clock: crown.clock.map(new => from_trunk(aligned.trunk, new)),
-      }
-    }
+    :within(_, _) => @deep_simplified(owned)
   }
 }
 
@@ -254,6 +231,8 @@ fn TreeClock.level(self, at_least: Int) -> Simplified {
 }
 
 fn TreeClock.side_by_side(self, take left: Simplified, take right: Simplified) -> Simplified {
+  proved require self is not :trunk(_, _)
+
   lowest = min(left.lowest, right.lowest)
   if left.clock is none and right.clock is none { return Simplified { clock: none, lowest } }
   Simplified { clock: @with_halves(left.clock, right.clock), lowest }
@@ -271,7 +250,8 @@ fn Cost.plus(self, added_branches: Int, depth: Int) -> Cost {
   Cost { added_branches: @added_branches + added_branches, depth: @depth + depth }
 }
 
-// Raises the interval of the slice that costs least, or returns none if the slice is empty.
+// Raises the interval of the slice that costs least, or returns none if the slice is empty. The
+// paper calls this "grow" too.
 fn TreeClock.grow(self, owned: Slice) -> Growth? {
   claim if result is some(growth) {
     is_raised_within(growth.clock, self, owned) and is_ahead(growth.clock, self, owned)
@@ -287,7 +267,7 @@ fn TreeClock.grow(self, owned: Slice) -> Growth? {
   match owned {
     :empty => none
     :whole => Growth { clock: :flat(@highest() + 1), cost: Cost { added_branches: 0, depth: 0 } }
-    :halves(_, _) if self is :trunk(_, _) => @opened().grow(owned)
+    :halves(_, _) if self is :trunk(_, _) => @deep_grow(owned)
     :halves(owned_left, owned_right) => {
       added = if self is :flat(_) { 1 } else { 0 }
       in_left = @left().grow(owned_left)
@@ -299,25 +279,22 @@ fn TreeClock.grow(self, owned: Slice) -> Growth? {
       right = try in_right
       Growth { clock: @with_halves(none, right.clock), cost: right.cost.plus(added, 1) }
     }
-    :within(path, inner) => {
-      aligned = @aligned_to(path)
-      crown = try aligned.crown.grow(inner)
-      Growth {
-        clock: from_trunk(aligned.trunk, crown.clock),
-        cost: crown.cost.plus(aligned.added_branches, path.size),
-      }
-    }
+    :within(_, _) => @deep_grow(owned)
   }
 }
 
 // --- Halves ---
 
-// A trunk has to be opened before these can give its halves.
+// Each half of a flat clock is the same flat clock.
 fn TreeClock.left(self) -> read TreeClock {
+  proved require self is not :trunk(_, _)
+
   if self is :halves(left, _) { left } else { self }
 }
 
 fn TreeClock.right(self) -> read TreeClock {
+  proved require self is not :trunk(_, _)
+
   if self is :halves(_, right) { right } else { self }
 }
 
@@ -335,6 +312,7 @@ fn from_halves(take left: TreeClock, take right: TreeClock) -> TreeClock {
 
 // Puts new halves in place of either or both of a clock's, and shares one that stays.
 fn TreeClock.with_halves(self, take left: TreeClock?, take right: TreeClock?) -> TreeClock {
+  proved require self is not :trunk(_, _)
   spec new_left = old left else @left()
   spec new_right = old right else @right()
   claim has_same_counts(result, :halves(new_left, new_right))

@@ -33,33 +33,22 @@ spec fn is_ahead_at(a: TreeClock, b: TreeClock, point: Point) -> Bool {
   count_at(a, point) > count_at(b, point)
 }
 
+// A search that finds a point where `a` is ahead adds its digits. If there's none, it adds nothing.
+spec fn ends_search(is_found: Bool, a: TreeClock, b: TreeClock, was: [u8], now: [u8]) -> Bool {
+  now.size >= was.size
+    and now[..was.size] == was
+    and if is_found {
+      is_ahead_at(a, b, point_at(now[was.size..]))
+    } else {
+      now.size == was.size and is_at_most(a, b)
+    }
+}
+
 fn TreeClock.add_point_ahead_of(self, other: TreeClock, edit digits: Digits) -> Bool {
-  spec depth = (old digits).size
-  claim digits.size >= depth and digits[..depth] == old digits
-  claim if result {
-    is_ahead_at(self, other, point_at(digits[depth..]))
-  } else {
-    digits.size == depth and is_at_most(self, other)
-  }
+  claim ends_search(result, self, other, old digits, digits)
 
   if self is :flat(a) and other is :flat(b) { return a > b }
-  if trunk_path(self, other) is some(path) {
-    mine = @aligned_to(path)
-    theirs = other.aligned_to(path)
-    if mine.trunk != theirs.trunk {
-      return @opened().add_point_ahead_of(other.opened(), edit digits)
-    }
-
-    digits.extend(path)
-    if mine.crown.add_point_ahead_of(theirs.crown, edit digits) {
-      proof intervals_nest(path, digits[depth + path.size..])
-      return true
-    }
-
-    digits.truncate(digits.size - path.size)
-    return false
-  }
-
+  if either_has_trunk(self, other) { return @deep_add_point_ahead_of(other, edit digits) }
   digits.push(0)
   if @left().add_point_ahead_of(other.left(), edit digits) { return true }
   digits[digits.size - 1] = 1

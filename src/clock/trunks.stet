@@ -1,4 +1,8 @@
 // Trunks, which make deep clocks fast.
+//
+// Each `deep_` function gives the same answer as the operation that it's named for. It aligns its
+// clocks to one path, which is the slice's if it has a slice, and then does that operation on their
+// sides and crowns. Where no path will do, it opens the trunks and starts the operation again.
 part of clock
 
 // Many levels of a tree at once, on the way to a deep slice. At each level, the path's digit picks
@@ -104,23 +108,78 @@ pub fn TreeClock.narrowed_to(self, path: [u8]) -> TreeClock {
   @aligned_to(Frozen.of(copy path)).crown
 }
 
-// Returns the path of a trunk that either clock starts with.
-fn trunk_path(a: TreeClock, b: TreeClock) -> read Frozen<Digits>? {
-  if a is :trunk(trunk, _) { return trunk.path }
-  if b is :trunk(trunk, _) { return trunk.path }
-  none
+fn either_has_trunk(a: TreeClock, b: TreeClock) -> Bool { a is :trunk(_, _) or b is :trunk(_, _) }
+
+// Aligns two clocks to the path of a trunk that one of them starts with.
+fn align(a: TreeClock, b: TreeClock) -> (Aligned, Aligned) {
+  proved require either_has_trunk(a, b)
+
+  path = match (a, b) {
+    (:trunk(trunk, _), _) | (_, :trunk(trunk, _)) => trunk.path
+    else => panic("one of the clocks has a trunk")
+  }
+
+  (a.aligned_to(path), b.aligned_to(path))
 }
 
-fn Aligned.raised_to(self, other: Aligned) -> TreeClock? {
-  proved require @trunk.path == other.trunk.path
-  claim (result is none) == is_at_most(other.clock(), @clock())
-  claim if result is some(raised) { is_maximum(raised, @clock(), other.clock()) }
+// --- The operations ---
 
-  proof compare_aligned(other, self)
-  trunk = raised_trunk(@trunk, other.trunk)
-  crown = @crown.raised_to(other.crown)
+fn TreeClock.deep_is_covered_by(self, other: TreeClock) -> Bool {
+  proved require either_has_trunk(self, other)
+  claim result == is_at_most(self, other)
+  decreases (node_count(self) + node_count(other), 0)
+
+  (mine, theirs) = align(self, other)
+  proof compare_aligned(mine, theirs)
+  if mine.trunk != theirs.trunk {
+    for at, side in mine.trunk.sides {
+      if not side.is_covered_by(theirs.trunk.sides[at]) { return false }
+    }
+  }
+
+  mine.crown.is_covered_by(theirs.crown)
+}
+
+fn TreeClock.deep_is_ahead_of(self, other: TreeClock, slice: Slice) -> Bool {
+  claim result == is_ahead(self, other, slice)
+
+  :within(path, inner) = slice else return @opened().is_ahead_of(other.opened(), slice)
+  @aligned_to(path).crown.is_ahead_of(other.aligned_to(path).crown, inner)
+}
+
+fn TreeClock.deep_add_point_ahead_of(self, other: TreeClock, edit digits: Digits) -> Bool {
+  proved require either_has_trunk(self, other)
+  claim ends_search(result, self, other, old digits, digits)
+
+  // If the sides differ, the first point may be in any of them.
+  (mine, theirs) = align(self, other)
+  if mine.trunk != theirs.trunk {
+    return @opened().add_point_ahead_of(other.opened(), edit digits)
+  }
+
+  path = mine.trunk.path
+  depth = digits.size
+  digits.extend(path)
+  if mine.crown.add_point_ahead_of(theirs.crown, edit digits) {
+    proof intervals_nest(path, digits[depth + path.size..])
+    return true
+  }
+
+  digits.truncate(depth)
+  false
+}
+
+fn TreeClock.deep_raised_to(self, other: TreeClock) -> TreeClock? {
+  proved require either_has_trunk(self, other)
+  claim (result is none) == is_at_most(other, self)
+  claim if result is some(raised) { is_maximum(raised, self, other) }
+
+  (mine, theirs) = align(self, other)
+  proof compare_aligned(theirs, mine)
+  trunk = raised_trunk(mine.trunk, theirs.trunk)
+  crown = mine.crown.raised_to(theirs.crown)
   if trunk is none and crown is none { return none }
-  from_trunk(trunk else @trunk, crown else @crown)
+  from_trunk(trunk else mine.trunk, crown else mine.crown)
 }
 
 // Returns none if their sides add nothing, and shares their trunk if mine add nothing.
@@ -150,8 +209,47 @@ fn raised_trunk(mine: Frozen<Trunk>, theirs: Frozen<Trunk>) -> Frozen<Trunk>? {
   if sides == theirs.sides { theirs } else { Frozen.of(Trunk { path: mine.path, sides }) }
 }
 
+fn TreeClock.deep_merge_within(self, other: TreeClock, slice: Slice) -> TreeClock {
+  claim is_raised_within(result, self, slice) and not is_ahead(other, result, slice)
+
+  :within(path, inner) = slice else return @opened().merge_within(other.opened(), slice)
+  mine = @aligned_to(path)
+  from_trunk(mine.trunk, mine.crown.merge_within(other.aligned_to(path).crown, inner))
+}
+
+fn TreeClock.deep_simplified(self, owned: Slice) -> Simplified {
+  spec clock = result.clock else self
+  claim is_raised_within(clock, self, owned) and leaf_count(clock) <= leaf_count(self)
+
+  :within(path, inner) = owned else return @opened().simplified(owned)
+  mine = @aligned_to(path)
+  crown = mine.crown.simplified(inner)
+  Simplified {
+    lowest: mine.trunk.lowest_with(crown.lowest),
+    clock: crown.clock.map(new => from_trunk(mine.trunk, new)),
+  }
+}
+
 fn Trunk.lowest_with(self, in_crown: Int) -> Int {
   var bottom = in_crown
   for side in @sides { bottom = min(bottom, side.lowest()) }
   bottom
+}
+
+fn TreeClock.deep_grow(self, owned: Slice) -> Growth? {
+  claim if result is some(growth) {
+    is_raised_within(growth.clock, self, owned) and is_ahead(growth.clock, self, owned)
+  }
+
+  claim if result is none {
+    every point: Point { not has_point(owned, point) }
+  }
+
+  :within(path, inner) = owned else return @opened().grow(owned)
+  mine = @aligned_to(path)
+  crown = try mine.crown.grow(inner)
+  Growth {
+    clock: from_trunk(mine.trunk, crown.clock),
+    cost: crown.cost.plus(mine.added_branches, path.size),
+  }
 }
