@@ -122,6 +122,10 @@ pub fn TreeClock.merge(self, other: TreeClock) -> TreeClock {
   claim is_maximum(result, self, other)
   claim if self is :flat(_) and is_at_most(other, self) { result == self }
 
+  // It returns for any two clocks, unless the stack or memory runs out.
+  claim terminates
+  claim never panics except ["deep recursion", "deep values"]
+
   // A new clone shares the whole of its parent's clock.
   if self is :flat(_) and @compare(other) is :before { return other }
   @raised_to(other) else self
@@ -132,6 +136,7 @@ pub fn TreeClock.merge(self, other: TreeClock) -> TreeClock {
 fn TreeClock.raised_to(self, other: TreeClock) -> TreeClock? {
   claim (result is none) == is_at_most(other, self)
   claim if result is some(raised) { is_maximum(raised, self, other) }
+  decreases (node_count(self) + node_count(other), 2)
 
   if self is :flat(a) and other is :flat(b) {
     return if a < b { other } else { none }

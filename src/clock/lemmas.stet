@@ -67,9 +67,10 @@ spec fn node_count(clock: TreeClock) -> Int {
   }
 }
 
+spec fn nodes_in(sides: [TreeClock]) -> Int { sides.sum(side => node_count(side)) }
+
 spec fn are_no_larger(sides: [TreeClock], crown: TreeClock, whole: TreeClock) -> Bool {
-  node_count(crown) <= node_count(whole)
-    and every side in sides { node_count(side) <= node_count(whole) }
+  nodes_in(sides) + node_count(crown) <= node_count(whole)
 }
 
 // The half of a clock that a digit picks.
@@ -93,7 +94,8 @@ spec fn half_of(clock: TreeClock, digit: u8) -> TreeClock {
   }
 }
 
-// What proofs use in place of `merge`, which isn't proved to return.
+// The plain version of `merge`. Claims use this, so that they don't lean on the code that they
+// check.
 pub spec fn maximum(a: TreeClock, b: TreeClock) -> TreeClock {
   claim is_maximum(result, a, b)
   decreases node_count(a) + node_count(b)

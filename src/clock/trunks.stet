@@ -3,6 +3,8 @@
 // Each `deep_` function gives the same answer as the operation that it's named for. It aligns its
 // clocks to one path, which is the slice's if it has a slice, and then does that operation on their
 // sides and crowns. Where no path will do, it opens the trunks and starts the operation again.
+//
+// An operation gives its twin the same clocks that it got, so their `decreases` end with a rank.
 part of clock
 
 // Many levels of a tree at once, on the way to a deep slice. At each level, the path's digit picks
@@ -173,6 +175,7 @@ fn TreeClock.deep_raised_to(self, other: TreeClock) -> TreeClock? {
   proved require either_has_trunk(self, other)
   claim (result is none) == is_at_most(other, self)
   claim if result is some(raised) { is_maximum(raised, self, other) }
+  decreases (node_count(self) + node_count(other), 1)
 
   (mine, theirs) = align(self, other)
   proof compare_aligned(theirs, mine)
@@ -190,6 +193,8 @@ fn raised_trunk(mine: Frozen<Trunk>, theirs: Frozen<Trunk>) -> Frozen<Trunk>? {
     raised.path == mine.path
       and every at, side in raised.sides { is_maximum(side, mine.sides[at], theirs.sides[at]) }
   }
+
+  decreases (nodes_in(mine.sides) + nodes_in(theirs.sides), 3)
 
   if mine == theirs { return none }
   var sides = List<TreeClock>(), is_raised = false
