@@ -8,8 +8,9 @@
 // Whoever reclaims a destroyed device's slice needs that device's receipts too. Merging its clock
 // would claim to have seen its edits, so that clock is kept apart, and goes on with each handover.
 import ./clock { TreeClock, is_ahead, is_at_most, is_maximum, is_raised_within, maximum }
+import ./edits { Edit }
 import ./point { Digits, rounded_down }
-import ./replica { Edit, Replica, is_merge }
+import ./replica { Replica, is_merge }
 import ./slice { Slice, are_apart, first_point_of, has_point, is_tidy, is_union }
 
 // The lab gives each device a name that it has never used before.

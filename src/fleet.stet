@@ -4,13 +4,13 @@ import ./clock { is_at_most, maximum }
 import ./device {
   Device, Handover, Message, Name, Outcome, Remains, Timing, merged_clock, no_receipts,
 }
+import ./edits { Edit, reaches }
 import ./history {
   History, accounts_for, are_in_order, are_sound, has_seen_all_in, is_exact, is_true_order,
   supersedes,
 }
 import ./ledger { Ledger }
 import ./point { Point, point_at }
-import ./replica { Edit }
 import ./slice { Slice, are_apart, has_point, is_tidy, is_union }
 
 pub type MessageId = Int
@@ -194,7 +194,7 @@ pub fn Fleet.set(edit self, name: Name, setting: Str, value: Str) -> Edit? {
 
   // No other device seems to have seen the new edit.
   prove every other, device in @devices {
-    other == name or not replica.reaches(device.replica.clock, made.mark)
+    other == name or not reaches(device.replica.clock, made.mark)
   }
 
   proof history.editing_accounts_for_all(

@@ -4,9 +4,9 @@
 import ./clock {
   Order, TreeClock, count_at, is_ahead, is_at_most, is_maximum, is_raised_within, maximum,
 }
-import ./merging { has_setting }
+import ./edits { Edit, has_setting, reaches }
 import ./point { point_at }
-import ./replica { Edit, Replica, holds_known_settings, is_merge, is_replacement, reaches }
+import ./replica { Replica, holds_known_settings, is_merge, is_replacement }
 import ./slice { Slice, has_point, is_union }
 
 // No clock had reached the edit's mark before it was made. It has seen itself.

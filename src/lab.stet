@@ -3,9 +3,9 @@
 import cli
 import random
 import ./device { Device, Handover, Name, Timing }
+import ./edits { Edit }
 import ./fleet { Fleet, MessageId, first_name }
 import ./network { Faults, Network, Percent, Rounds }
-import ./replica { Edit }
 import ./slice { Slice }
 
 pub type Count = Int where it >= 1

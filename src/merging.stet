@@ -5,40 +5,19 @@
 // the digits of their marks, and a clock is only walked once for the digits that a part's marks
 // share.
 import ./clock { TreeClock, count_at }
+import ./edits {
+  Edit, Span, are_sorted, around_setting, comes_before, has_setting, holds, is_same_edit,
+}
 import ./point { after, point_at }
-import ./replica { Edit }
 import ./slice { stride }
 
 // It doesn't pay to cut up lists of this many edits.
 pub const few = 64
 
-// Edits are kept in order of setting, and then of mark, so that two lists can be read side by side.
-pub fn comes_before(a: Edit, b: Edit) -> Bool {
-  if a.setting != b.setting { return a.setting < b.setting }
-  if a.mark.digits != b.mark.digits { return a.mark.digits.value < b.mark.digits.value }
-  a.mark.count < b.mark.count
-}
-
-fn is_same_edit(a: Edit, b: Edit) -> Bool { a.mark == b.mark and a.setting == b.setting }
-
-pub spec fn are_sorted(edits: [Edit]) -> Bool {
-  every j in 0..edits.size {
-    every i in 0..j { comes_before(edits[i], edits[j]) }
-  }
-}
-
 spec fn all_come_before(first: [Edit], second: [Edit]) -> Bool {
   every a in first {
     every b in second { comes_before(a, b) }
   }
-}
-
-pub spec fn holds(edits: [Edit], made: Edit) -> Bool {
-  any held in edits { is_same_edit(held, made) }
-}
-
-pub spec fn has_setting(edits: [Edit], setting: Str) -> Bool {
-  any held in edits { held.setting == setting }
 }
 
 // Part of each list. The marks in both have the same first `depth` digits, and the clocks are just
@@ -141,28 +120,12 @@ fn Part.longer(self) -> [Edit] {
   if @mine.size < @theirs.size { @theirs } else { @mine }
 }
 
-// Where the middle one of three pieces of a list begins and ends.
-type Middle { from: Size, to: Size }
-
-fn Part.cut(self, mine: Middle, theirs: Middle) -> (Part, Part, Part) {
+fn Part.cut(self, mine: Span, theirs: Span) -> (Part, Part, Part) {
   (
     Part { ..self, mine: @mine[..mine.from], theirs: @theirs[..theirs.from] },
     Part { ..self, mine: @mine[mine.from..mine.to], theirs: @theirs[theirs.from..theirs.to] },
     Part { ..self, mine: @mine[mine.to..], theirs: @theirs[theirs.to..] },
   )
-}
-
-fn around_setting(edits: [Edit], setting: Str) -> Middle {
-  proved require are_sorted(edits)
-  claim result.from <= result.to <= edits.size
-  claim every at, made in edits {
-    (at < result.from) == (made.setting < setting) and (at < result.to) == (made.setting <= setting)
-  }
-
-  Middle {
-    from: edits.partition_point(made => made.setting < setting),
-    to: edits.partition_point(made => made.setting <= setting),
-  }
 }
 
 // The two are for one setting, and their marks have the same first digits.
@@ -289,7 +252,7 @@ proof fn next_digits_are_steps(digits: [u8], depth: Size, path: [u8]) {
   }
 }
 
-fn around_path(edits: [Edit], path: [u8], depth: Size) -> Middle {
+fn around_path(edits: [Edit], path: [u8], depth: Size) -> Span {
   proved require are_sorted(edits)
   proved require every a in edits {
     every b in edits { are_neighbors(a, b, depth) }
@@ -302,7 +265,7 @@ fn around_path(edits: [Edit], path: [u8], depth: Size) -> Middle {
   }
 
   proof next_digits_are_in_order(depth)
-  Middle {
+  Span {
     from: edits.partition_point(made => next_digits(made, depth) < path),
     to: edits.partition_point(made => next_digits(made, depth) <= path),
   }

@@ -1,24 +1,9 @@
 // One device's copy of the shared settings.
-import ./clock { TreeClock, count_at, is_ahead, is_at_most, is_maximum, is_raised_within }
-import ./merging { are_sorted, comes_before, few, has_setting, holds, merge_edits }
-import ./point { Digits, Point, point_at }
+import ./clock { TreeClock, is_ahead, is_at_most, is_maximum, is_raised_within }
+import ./edits { Edit, EditFields, Mark, are_sorted, around_setting, has_setting, holds, reaches }
+import ./merging { few, merge_edits }
+import ./point { Point }
 import ./slice { Slice, has_point, is_tidy, tidy_is_empty }
-
-// A point whose count an edit raised, and the count that it raised it to. In a fleet, no two edits
-// have the same mark, and a clock reaches an edit's mark exactly if it has seen that edit. The
-// count comes first, so that `==` can tell most marks apart without reading their digits.
-pub data Mark { count: Int, digits: Frozen<Digits> }
-
-pub spec fn reaches(clock: TreeClock, mark: Mark) -> Bool {
-  count_at(clock, point_at(mark.digits)) >= mark.count
-}
-
-// `clock` is the device's clock just after it made the edit. It comes last, so that `==` can tell
-// two edits apart without reading it.
-pub data EditFields { mark: Mark, setting: Text, new_value: Text, clock: TreeClock }
-
-// Every device and message that has an edit shares it.
-pub type Edit = Frozen<EditFields>
 
 // `edits` has those that nothing has replaced yet. Several for one setting are a conflict.
 pub type Replica { pub readonly clock: TreeClock, pub readonly edits: Frozen<List<Edit>> }
@@ -57,11 +42,10 @@ pub fn Replica.set(edit self, owned: Slice, setting: Str, value: Str) -> Edit? {
   mark = Mark { count: clock.count(digits), digits: Frozen.of(digits) }
   made = Frozen.of(EditFields { setting, new_value: value, clock, mark })
   @clock = clock
-  from = @edits.partition_point(held => held.setting < setting)
-  to = @edits.partition_point(held => held.setting <= setting)
+  replaced = around_setting(@edits, setting)
   @edits.edit_value(edits => {
-    edits.remove_range(from, to)
-    edits.insert(from, made)
+    edits.remove_range(replaced.from, replaced.to)
+    edits.insert(replaced.from, made)
   })
 
   made

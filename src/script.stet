@@ -3,11 +3,11 @@
 import ./command { BadLine, Command }
 import ./clock { Order }
 import ./device { Address, Name, Timing }
+import ./edits { Edit, Mark }
 import ./fleet { Fleet, MessageId, first_name }
 import ./history { is_true_order }
 import ./point { Point, point_at }
 import ./point_index { PointIndex, number_at }
-import ./replica { Edit, Mark }
 import ./report { intervals }
 import ./slice { Slice, has_point }
 
