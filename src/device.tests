@@ -229,7 +229,7 @@ test "a device that reclaims a slice counts on from events that it never heard o
   _ = child.receive(first.next_message())
   first.reclaim(child.remains())
   made = first.set("locale", "fr") else panic("the first device has a slice")
-  expect not child.replica.has_reached(made.mark)
+  expect not child.replica.has_seen(made)
 }
 
 test "a return that a destroyed device had accepted is a repeat to each later holder" {

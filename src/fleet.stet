@@ -226,7 +226,7 @@ pub fn Fleet.has_seen(self, made: Edit) -> Bool {
     if past.made == made { result == @remembers(number) }
   }
 
-  @devices.any((_, device) => device.replica.has_reached(made.mark))
+  @devices.any((_, device) => device.replica.has_seen(made))
 }
 
 // Returns false unless the device is an active clone that expects no slice.

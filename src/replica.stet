@@ -1,9 +1,13 @@
 // One device's copy of the shared settings.
-import ./clock { TreeClock, is_ahead, is_at_most, is_maximum, is_raised_within }
-import ./edits { Edit, EditFields, Mark, are_sorted, around_setting, has_setting, holds, reaches }
-import ./merging { few, merge_edits }
-import ./point { Point }
-import ./slice { Slice, has_point, is_tidy, tidy_is_empty }
+import ./clock { TreeClock, count_at, is_ahead, is_at_most, is_maximum, is_raised_within }
+import ./edits {
+  Edit, EditFields, Mark, Span, are_sorted, around_setting, comes_before, has_setting, holds,
+  is_same_edit, reaches,
+}
+import ./point { Point, after, point_at }
+import ./slice { Slice, has_point, is_tidy, stride, tidy_is_empty }
+
+part replica/merging
 
 // `edits` has those that nothing has replaced yet. Several for one setting are a conflict.
 pub type Replica { pub readonly clock: TreeClock, pub readonly edits: Frozen<List<Edit>> }
@@ -79,48 +83,9 @@ pub fn Replica.catch_up(edit self, last_clock: TreeClock, reclaimed: Slice, owne
   @clock = @clock.merge_within(last_clock, reclaimed).simplify(owned)
 }
 
-// A replica that has seen an edit and doesn't hold it has seen it replaced.
-pub spec fn has_dropped(replica: Replica, made: Edit) -> Bool {
-  reaches(replica.clock, made.mark) and not holds(replica.edits, made)
+pub fn Replica.has_seen(self, made: Edit) -> Bool {
+  @clock.count(made.mark.digits) >= made.mark.count
 }
-
-// A replica holds some edit for each setting that it has seen edited.
-pub spec fn holds_known_settings(replica: Replica, edits: [Edit]) -> Bool {
-  every made in edits {
-    if reaches(replica.clock, made.mark) { has_setting(replica.edits, made.setting) }
-  }
-}
-
-// Either `theirs` had seen all that `mine` had, or each side's edits are kept unless the other has
-// seen them replaced. The condition holds of any two replicas in a fleet.
-pub spec fn is_merge(merged: [Edit], mine: Replica, theirs: Replica) -> Bool {
-  opaque
-  (is_at_most(mine.clock, theirs.clock) and merged == theirs.edits)
-    or if holds_known_settings(mine, theirs.edits) and holds_known_settings(theirs, mine.edits) {
-      every made: Edit {
-        merged.has(made)
-          == ((mine.edits.has(made) and not has_dropped(theirs, made))
-            or (theirs.edits.has(made) and not reaches(mine.clock, made.mark)))
-      }
-    }
-}
-
-// Takes in all that another replica in the fleet has seen.
-pub fn Replica.merge(edit self, other: Replica) {
-  claim is_maximum(@clock, old @clock, other.clock)
-  claim if old @clock is :flat(_) and is_at_most(other.clock, old @clock) { @clock == old @clock }
-  claim is_merge(@edits, old self, other)
-
-  @edits = if other.edits.size > few and @clock.is_covered_by(other.clock) {
-    other.edits
-  } else {
-    Frozen.of(merge_edits(@edits, @clock, other.edits, other.clock))
-  }
-
-  @clock = @clock.merge(other.clock)
-}
-
-pub fn Replica.has_reached(self, mark: Mark) -> Bool { @clock.count(mark.digits) >= mark.count }
 
 // Each edit's value is listed under its setting, and nothing else is.
 pub spec fn lists_values(values: Map<Text, List<Text>>, edits: [Edit]) -> Bool {

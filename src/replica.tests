@@ -62,7 +62,7 @@ test "there's no editing without a slice" {
 test "of hundreds of deep rivals, just those that were seen are replaced" (seed: Int) {
   var rng = random.new(seed), owned = Slice.whole, a = Replica.new(), b = Replica.new()
   var expected: List<Text> = ["new"]
-  for at in 0..3 * few {
+  for at in 0..3 * max_uncut_edits {
     var (kept, given) = owned.split()
     if rng.chance(0.5) { swap(edit kept, edit given) }
     owned = kept

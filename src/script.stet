@@ -330,7 +330,7 @@ fn Script.missed_edit(self, slice: Slice) -> Int? {
 
   replica = @fleet.devices[first_name].replica
   in_slice = @newest_edits.within(slice)
-  in_slice.filter(number => not replica.has_reached(@edits[number].made.mark)).max()
+  in_slice.filter(number => not replica.has_seen(@edits[number].made)).max()
 }
 
 fn Script.find_edit(self, name: Str) -> Int {
