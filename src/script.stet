@@ -3,13 +3,10 @@
 import ./command { BadLine, Command }
 import ./clock { Order }
 import ./device { Address, Name, Timing }
-import ./edits { Edit, Mark }
+import ./edit_log { EditLog }
 import ./fleet { Fleet, MessageId, first_name }
 import ./history { is_true_order }
-import ./point { Point, point_at }
-import ./point_index { PointIndex, number_at }
 import ./report { intervals }
-import ./slice { Slice, has_point }
 
 // A device tries everything once, and an heir doesn't stay for its slice.
 const timing = Timing { patience: 1, round_trip: 0 }
@@ -21,8 +18,6 @@ data Emulator { word: Text, edits_made: Int = 0, is_down: Bool = false, fate: Fa
 
 data Envelope { id: MessageId, to: Address }
 
-data NamedEdit { name: Text, made: Edit }
-
 type Cause = destroyed(Name) | lost_handover(sender: Name)
 
 pub type Script {
@@ -30,44 +25,12 @@ pub type Script {
   emulators: List<Emulator>,  // every device that there has been, by its name in the fleet
   names: Map<Text, Name>,
   labels: Map<Text, Envelope>,
-  edits: List<NamedEdit>,  // oldest first
-  edits_by_name: Map<Text, Int>,
-  edits_by_mark: Map<Mark, Int>,
-  newest_edits: PointIndex,  // by the point of their mark
-  edits_indexed: Size,  // how many have been put in `newest_edits`, which waits until it's needed
+  edits: EditLog,
   // The slices that no device has, as they're written. A handover is here until it's accepted.
   stranded: Map<Text, Cause>,
   output: List<Text>,
 }
-  // The script has every edit in the fleet's true history, and can find each by its name.
-  claim @edits.size == @fleet.history.edits.size
-  claim every number, past in @edits {
-    past.made == @fleet.history.edits[number].made and @edits_by_name.has(past.name)
-  }
-  claim every name, number in @edits_by_name {
-    0 <= number < @edits.size and @edits[number].name == name
-  }
-  // Each point's marks only go up.
-  claim every later, past in @edits {
-    every earlier in @edits[..later] {
-      point_at(earlier.made.mark.digits) != point_at(past.made.mark.digits)
-        or earlier.made.mark.count < past.made.mark.count
-    }
-  }
-  claim @edits_indexed <= @edits.size and lists_newest(@newest_edits, @edits[..@edits_indexed])
-
-// Each point that has a mark is listed with the edit whose mark is highest.
-spec fn lists_newest(index: PointIndex, edits: [NamedEdit]) -> Bool {
-  (every point: Point {
-    if number_at(index, point) is some(number) {
-      0 <= number < edits.size and point_at(edits[number].made.mark.digits) == point
-    }
-  })
-    and every past in edits {
-      number_at(index, point_at(past.made.mark.digits)) is some(newest)
-        and past.made.mark.count <= edits[newest].made.mark.count
-    }
-}
+  claim @edits.matches(@fleet.history)
 
 pub fn Script.new() -> Script {
   Script {
@@ -75,11 +38,7 @@ pub fn Script.new() -> Script {
     emulators: [Emulator { word: "0" }],
     names: Map.of_pairs([("0", first_name)]),
     labels: Map(),
-    edits: [],
-    edits_by_name: Map(),
-    edits_by_mark: Map(),
-    newest_edits: :empty,
-    edits_indexed: 0,
+    edits: EditLog.new(),
     stranded: Map(),
     output: [],
   }
@@ -236,9 +195,7 @@ fn Script.set(edit self, word: Str, setting: Str, value: Str) {
   @emulators[name].edits_made += 1
   edit_name = "{word}#{@emulators[name].edits_made}"
   @output.push("{edit_name} sets {setting} to {value}")
-  @edits_by_name[edit_name] = @edits.size
-  @edits_by_mark[made.mark] = @edits.size
-  @edits.push(NamedEdit { name: edit_name, made })
+  @edits.add(edit_name, made)
 }
 
 fn Script.crash(edit self, word: Str) {
@@ -277,11 +234,9 @@ fn Script.reclaim(edit self, word: Str) {
   remains = @fleet.remains.get(name) else fail bad(@emulators[name].why_no_remains())
   if @emulators[first_name].is_down { fail bad("0 is down") }
   slice = intervals(remains.slice)
-  if not @fleet.has_heard_the_last_of(name) {
-    @index_edits()
-    if @missed_edit(remains.slice) is some(number) {
-      fail bad("0 hasn't seen {@edits[number].name}, which is recorded in {word}'s slice")
-    }
+  if not @fleet.has_heard_the_last_of(name)
+      and @edits.missed_edit(@fleet, remains.slice) is some(number) {
+    fail bad("0 hasn't seen {@edits.entries[number].name}, which is recorded in {word}'s slice")
   }
 
   @fleet.reclaim(name)
@@ -299,53 +254,22 @@ fn Emulator.why_no_remains(self) -> Text {
   }
 }
 
-// This takes a step for each digit of each edit's mark, and most scripts never need it.
-fn Script.index_edits(edit self) {
-  claim identical(self, Script {
-    ..old self,
-    newest_edits: @newest_edits,
-    edits_indexed: @edits.size,
-  })
-
-  for number in @edits_indexed..@edits.size {
-    invariant lists_newest(@newest_edits, @edits[..number])
-
-    @newest_edits.put(@edits[number].made.mark.digits, number)
-  }
-
-  @edits_indexed = @edits.size
-}
-
-// Returns the newest edit that's recorded in the slice and that device 0 hasn't seen. Whoever has
-// seen a point's newest edit has seen its earlier ones.
-fn Script.missed_edit(self, slice: Slice) -> Int? {
-  require @fleet.devices.has(first_name)
-  proved require @edits_indexed == @edits.size
-  claim (result is none) == @fleet.is_caught_up(slice)
-  claim if result is some(number) {
-    0 <= number < @edits.size
-      and has_point(slice, point_at(@edits[number].made.mark.digits))
-      and not @fleet.history.seen_by_device[first_name].has(number)
-  }
-
-  replica = @fleet.devices[first_name].replica
-  in_slice = @newest_edits.within(slice)
-  in_slice.filter(number => not replica.has_seen(@edits[number].made)).max()
-}
-
 fn Script.find_edit(self, name: Str) -> Int {
-  @edits_by_name.get(name) else fail bad("there's no edit {name}")
+  @edits.by_name.get(name) else fail bad("there's no edit {name}")
 }
 
 fn Script.compare(self, first: Str, second: Str) -> Order {
   // Any edit that's been made will do, and the answer is what really happened.
   claim succeeds
-    == (@edits.any(past => past.name == first) and @edits.any(past => past.name == second))
+    == (@edits.entries.any(past => past.name == first)
+      and @edits.entries.any(past => past.name == second))
   claim if succeeds {
-    is_true_order(result, @fleet.history.edits, @edits_by_name[first], @edits_by_name[second])
+    is_true_order(result, @fleet.history.edits, @edits.by_name[first], @edits.by_name[second])
   }
 
-  @edits[@find_edit(first)].made.clock.compare(@edits[@find_edit(second)].made.clock)
+  @edits.entries[@find_edit(first)].made.clock.compare(
+    @edits.entries[@find_edit(second)].made.clock
+  )
 }
 
 table relation(order: Order) -> Str {
@@ -362,11 +286,12 @@ fn Script.show(edit self, word: Str) {
   noun = if counters == 1 { "counter" } else { "counters" }
   @output.push("{word} has {slice}, and a clock of {counters} {noun}")
 
-  var held = device.replica.edits.map(made => @edits_by_mark[made.mark])
-  held.sort_by(number => (@edits[number].made.setting[..], number))
-  for rivals in held.chunks_by(number => @edits[number].made.setting[..]) {
-    values = rivals.map(number => "{@edits[number].made.new_value} ({@edits[number].name})")
-    @output.push("  {@edits[rivals[0]].made.setting}: {values.join(" or ")}")
+  held = @edits.held_by(device.replica)
+  for rivals in held.chunks_by(number => @edits.entries[number].made.setting[..]) {
+    values = rivals.map(
+      number => "{@edits.entries[number].made.new_value} ({@edits.entries[number].name})"
+    )
+    @output.push("  {@edits.entries[rivals[0]].made.setting}: {values.join(" or ")}")
   }
 }
 
@@ -376,7 +301,7 @@ pub fn Script.ending(self) -> List<Text> {
   var lines =
     @stranded.keys().sorted().map(slice => "Stranded: {slice}, as {@explain(@stranded[slice])}")
   if lines.is_empty() { lines.push("Stranded: none") }
-  lost = @lost_edits().map(number => @edits[number].name)
+  lost = @edits.lost_edits(@fleet).map(number => @edits.entries[number].name)
   lines.push("Lost edits: {if lost.is_empty() { "none" } else { lost.join(" ") }}")
   lines
 }
@@ -386,20 +311,4 @@ fn Script.explain(self, cause: Cause) -> Text {
     :destroyed(name) => "{@emulators[name].word} was destroyed"
     :lost_handover(sender) => "a handover from {@emulators[sender].word} was lost"
   }
-}
-
-// Returns the numbers of the edits that no remaining device has seen, oldest first.
-fn Script.lost_edits(self) -> List<Int> {
-  claim every number: Int {
-    result.has(number) == (0 <= number < @fleet.history.edits.size and not @fleet.remembers(number))
-  }
-
-  claim every at in 1..result.size { result[at - 1] < result[at] }
-
-  var lost = List<Int>()
-  for number, past in @edits {
-    if not @fleet.has_seen(past.made) { lost.push(number) }
-  }
-
-  lost
 }
