@@ -11,18 +11,18 @@ pub fn trace_line(entry: Entry) -> Text {
 
 fn action(event: Event) -> Text {
   match event {
-    :cloned(clone, handover) => "makes clone {clone}, and sends it {intervals(handover.slice)}"
+    :cloned(clone, handover) => "makes clone {clone}, and sends it {handover.slice.text()}"
     :edited(made) => "sets {made.setting} to {made.new_value}"
     :found_conflict(setting, values) => "finds a conflict in {setting}: {values.join(" or ")}"
-    :returned(handover) => "retires, and sends back {intervals(handover.slice)}"
-    :accepted(handover) => "accepts {intervals(handover.slice)}"
-    :ignored_repeat(handover) => "ignores a repeated handover of {intervals(handover.slice)}"
+    :returned(handover) => "retires, and sends back {handover.slice.text()}"
+    :accepted(handover) => "accepts {handover.slice.text()}"
+    :ignored_repeat(handover) => "ignores a repeated handover of {handover.slice.text()}"
     :finished => "is discarded"
     :never_started => "is discarded, as its slice never came"
     :crashed => "crashes"
     :restarted => "restarts"
     :died(:empty) => "dies with no slice"
-    :died(slice) => "dies with {intervals(slice)}"
+    :died(slice) => "dies with {slice.text()}"
   }
 }
 
@@ -131,12 +131,10 @@ fn percent(slice: Slice) -> Text {
   if share < 0.01 { "<0.01%" } else if share > 99.99 { ">99.99%" } else { "{share.to_fixed(2)}%" }
 }
 
-pub fn intervals(slice: Slice) -> Text { slice.intervals().join(" ") }
-
 // After many losses a slice can be in dozens of pieces, which wouldn't fit in a table.
 fn first_intervals(slice: Slice) -> Text {
   all = slice.intervals()
-  if all.size <= 2 { intervals(slice) } else { "{all[0]} and {all.size - 1} more" }
+  if all.size <= 2 { slice.text() } else { "{all[0]} and {all.size - 1} more" }
 }
 
 fn counted(count: Int, noun: Str) -> Text { count.with_noun(noun, "{noun}s") }

@@ -6,7 +6,7 @@ import ./device { Address, Name, Timing }
 import ./edit_log { EditLog }
 import ./fleet { Fleet, MessageId, first_name }
 import ./history { is_true_order }
-import ./report { intervals }
+import ./stranded { Cause, StrandedSlices }
 
 // A device tries everything once, and an heir doesn't stay for its slice.
 const timing = Timing { patience: 1, round_trip: 0 }
@@ -18,16 +18,13 @@ data Emulator { word: Text, edits_made: Int = 0, is_down: Bool = false, fate: Fa
 
 data Envelope { id: MessageId, to: Address }
 
-type Cause = destroyed(Name) | lost_handover(sender: Name)
-
 pub type Script {
   fleet: Fleet,
   emulators: List<Emulator>,  // every device that there has been, by its name in the fleet
   names: Map<Text, Name>,
   labels: Map<Text, Envelope>,
   edits: EditLog,
-  // The slices that no device has, as they're written. A handover is here until it's accepted.
-  stranded: Map<Text, Cause>,
+  stranded: StrandedSlices,
   output: List<Text>,
 }
   claim @edits.matches(@fleet.history)
@@ -39,7 +36,7 @@ pub fn Script.new() -> Script {
     names: Map.of_pairs([("0", first_name)]),
     labels: Map(),
     edits: EditLog.new(),
-    stranded: Map(),
+    stranded: StrandedSlices.new(),
     output: [],
   }
 }
@@ -98,8 +95,8 @@ fn Script.clone(edit self, parent: Str, word: Str, label: Str?) {
   clone = @fleet.clone(name) else panic("a device that has a slice is active")
   @names[word] = clone.name
   @emulators.push(Emulator { word })
-  slice = intervals(clone.handover.slice)
-  @stranded[slice] = :lost_handover(name)
+  slice = clone.handover.slice.text()
+  @stranded.add(slice, :lost_handover(name))
   @output.push("{parent} makes clone {word}, and sends it {slice}")
   @send(name, clone.handover.to, label)
 }
@@ -119,8 +116,8 @@ fn Script.retire(edit self, word: Str, label: Str?) {
   (heir, offer) = @find_heir(name) else fail bad("{word} finds no heir")
   :returned(handover) = @fleet.deliver(offer, name).outcome else panic("an offer is taken up")
   @fleet.forget(offer)
-  slice = intervals(handover.slice)
-  @stranded[slice] = :lost_handover(name)
+  slice = handover.slice.text()
+  @stranded.add(slice, :lost_handover(name))
   @output.push("{word} retires, and sends {slice} to {@emulators[heir].word}")
   @send(name, handover.to, label)
   @fleet.discard(name)
@@ -178,11 +175,11 @@ fn Script.deliver(edit self, envelope: Envelope) {
   action = match delivery.outcome {
     :nothing => "hears from {@emulators[@fleet.mail[envelope.id].sender].word}"
     :accepted(handover) => {
-      slice = intervals(handover.slice)
-      _ = @stranded.swap_remove(slice) else panic("a slice is only accepted while it's on its way")
+      slice = handover.slice.text()
+      @stranded.remove(slice)
       "accepts {slice}"
     }
-    :repeated(handover) => "ignores a repeated handover of {intervals(handover.slice)}"
+    :repeated(handover) => "ignores a repeated handover of {handover.slice.text()}"
     :returned(_) => panic("only an heir's offer makes a device return its slice")
   }
 
@@ -215,7 +212,7 @@ fn Script.destroy(edit self, word: Str) {
   name = @find(word)
   if name == first_name { fail bad("device {word} can't be destroyed") }
   slice = @fleet.devices[name].slice
-  if slice is not :empty { @stranded[intervals(slice)] = :destroyed(name) }
+  if slice is not :empty { @stranded.add(slice.text(), :destroyed(name)) }
   @fleet.destroy(name)
   @emulators[name].fate = :destroyed
   @output.push("{word} is destroyed")
@@ -233,7 +230,7 @@ fn Script.reclaim(edit self, word: Str) {
   name = @find_name(word)
   remains = @fleet.remains.get(name) else fail bad(@emulators[name].why_no_remains())
   if @emulators[first_name].is_down { fail bad("0 is down") }
-  slice = intervals(remains.slice)
+  slice = remains.slice.text()
   if not @fleet.has_heard_the_last_of(name)
       and @edits.missed_edit(@fleet, remains.slice) is some(number) {
     fail bad("0 hasn't seen {@edits.entries[number].name}, which is recorded in {word}'s slice")
@@ -241,7 +238,7 @@ fn Script.reclaim(edit self, word: Str) {
 
   @fleet.reclaim(name)
   @emulators[name].fate = :reclaimed
-  _ = @stranded.swap_remove(slice) else panic("a destroyed device's slice is stranded")
+  @stranded.remove(slice)
   @output.push("0 reclaims {slice} from {word}")
 }
 
@@ -281,7 +278,7 @@ table relation(order: Order) -> Str {
 
 fn Script.show(edit self, word: Str) {
   device = @fleet.devices[@find(word)]
-  slice = if device.slice is :empty { "no slice" } else { intervals(device.slice) }
+  slice = if device.slice is :empty { "no slice" } else { device.slice.text() }
   counters = device.replica.clock.counters()
   noun = if counters == 1 { "counter" } else { "counters" }
   @output.push("{word} has {slice}, and a clock of {counters} {noun}")
@@ -297,9 +294,8 @@ fn Script.show(edit self, word: Str) {
 
 // Returns the lines to print after the script's last line.
 pub fn Script.ending(self) -> List<Text> {
-  // No two of these slices overlap, so their texts are in the same order as their first points.
   var lines =
-    @stranded.keys().sorted().map(slice => "Stranded: {slice}, as {@explain(@stranded[slice])}")
+    @stranded.in_order().map(((slice, cause)) => "Stranded: {slice}, as {@explain(cause)}")
   if lines.is_empty() { lines.push("Stranded: none") }
   lost = @edits.lost_edits(@fleet).map(number => @edits.entries[number].name)
   lines.push("Lost edits: {if lost.is_empty() { "none" } else { lost.join(" ") }}")

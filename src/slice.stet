@@ -300,6 +300,9 @@ pub fn Slice.intervals(self) -> List<Text> {
   intervals
 }
 
+// The slice as it's printed: its intervals, with a space between them.
+pub fn Slice.text(self) -> Text { @intervals().join(" ") }
+
 fn Slice.add_intervals(self, edit digits: List<u8>, edit intervals: List<Text>) {
   match self {
     :empty => {}

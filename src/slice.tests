@@ -13,7 +13,7 @@ test "a slice is halved, and its first point stays with the part that's kept" {
 test "a slice in two pieces is split between them" {
   (left, right) = Slice.whole.split()
   pieces = left.split().0.union(right.split().1)
-  expect pieces.intervals() == ["0.00*", "0.11*"]
+  expect pieces.intervals() == ["0.00*", "0.11*"] and pieces.text() == "0.00* 0.11*"
   expect pieces.split() == (left.split().0, right.split().1)
 }
 
