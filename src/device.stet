@@ -2,11 +2,12 @@
 // passing, and returns the messages to send. Its state must be saved before those are sent.
 //
 // A device keeps no list of other devices, or of the handovers that it has accepted. It gives a
-// slice up before it sends it, and whoever accepts a slice records an event in it. That event is
-// the receipt: a clock that has it shows that the handover is spent, and so does every later clock.
+// slice up before it sends it, and whoever accepts a slice records an event in it. A clock that has
+// that event shows that the handover is spent, and so does every later clock.
 //
-// Whoever reclaims a destroyed device's slice needs that device's receipts too. Merging its clock
-// would claim to have seen its edits, so that clock is kept apart, and goes on with each handover.
+// Whoever reclaims a destroyed device's slice has to know which handovers that device had accepted.
+// Merging its clock would claim to have seen its edits, so that clock is kept apart, as the
+// salvaged clock, and goes on with each handover.
 import ./clock { TreeClock, is_ahead, is_at_most, is_maximum, is_raised_within, maximum }
 import ./edits { Edit }
 import ./point { Digits, rounded_down }
@@ -27,21 +28,21 @@ pub data Timing { patience: Patience, round_trip: Size }
 // A clock goes along with each slice, so a holder knows what the earlier holders accepted.
 pub type Address = device(Name) | holder(Digits)
 
-// A slice on its way to a new owner, with the old owner's clock and receipts when it gave it up.
+// A slice on its way to a new owner, with both of the old owner's clocks when it gave it up.
 pub type Handover {
   pub readonly to: Address,
   pub readonly slice: Slice,
   pub readonly clock: TreeClock,
-  pub readonly receipts: TreeClock,
+  pub readonly salvaged: TreeClock,
 }
   claim is_tidy(@slice) and @slice is not :empty
 
 pub type Body =
   | gossip  // for any other device
   | handover(Handover)
-  | receipt(Name)        // tells this device that its handover is spent, by the message's clock
-  | seek_heir(Digits)    // asks whether the holder of this point is there to take a slice back
-  | offer(Name, Digits)  // tells this device that it is, and gives its own first point
+  | acknowledgment(Name)  // tells this device that its handover is spent, by the message's clock
+  | seek_heir(Digits)     // asks whether the holder of this point is there to take a slice back
+  | offer(Name, Digits)   // tells this device that it is, and gives its own first point
 
 // Every message carries all that its sender has seen.
 pub type Message {
@@ -56,7 +57,7 @@ pub fn Message.address(self) -> Address? {
   match @body {
     :gossip => none
     :handover(handover) => handover.to
-    :receipt(name) | :offer(name, _) => :device(name)
+    :acknowledgment(name) | :offer(name, _) => :device(name)
     :seek_heir(point) => :holder(point)
   }
 }
@@ -71,7 +72,7 @@ pub data Search { heir: Digits, rounds_left: Int }
 
 pub data Sending { handover: Handover, rounds_left: Int }
 
-pub const no_receipts: TreeClock = :flat(0)
+pub const nothing_salvaged: TreeClock = :flat(0)
 
 pub type Device {
   pub readonly name: Name,
@@ -79,7 +80,7 @@ pub type Device {
   pub readonly slice: Slice,
   pub readonly replica: Replica,
   pub readonly outbox: List<Sending>,
-  pub readonly receipts: TreeClock = no_receipts,  // those of destroyed devices
+  pub readonly salvaged: TreeClock = nothing_salvaged,  // from destroyed devices
   home: Digits?,  // the first point of its parent's slice, or none if it has no parent
   timing: Timing,
   rounds_promised: Size = 0,  // how long it stays for a slice that it has offered to take
@@ -125,7 +126,7 @@ pub fn Device.clone(edit self, name: Name) -> Cloning? {
     to: :device(name),
     slice: given,
     clock: @replica.clock,
-    receipts: @receipts,
+    salvaged: @salvaged,
   }
 
   @slice = kept
@@ -199,15 +200,20 @@ pub spec fn shows_spent(clock: TreeClock, handover: Handover) -> Bool {
   is_ahead(clock, handover.clock, handover.slice)
 }
 
-// Whether a device with this clock and these receipts can tell that the handover is spent.
-pub spec fn can_tell_spent(clock: TreeClock, receipts: TreeClock, handover: Handover) -> Bool {
-  shows_spent(clock, handover) or shows_spent(receipts, handover)
+// Whether a device with this clock and this salvaged clock can tell that the handover is spent.
+pub spec fn can_tell_spent(clock: TreeClock, salvaged: TreeClock, handover: Handover) -> Bool {
+  shows_spent(clock, handover) or shows_spent(salvaged, handover)
 }
 
-// `now` has the receipts of both `was` and `more`, unless the clock has them all.
-pub spec fn are_kept(now: TreeClock, was: TreeClock, more: TreeClock, clock: TreeClock) -> Bool {
+// The salvaged clock `now` is the merge of `was` and `more`, unless the device's own covers both.
+pub spec fn is_salvage_of(
+  now: TreeClock,
+  was: TreeClock,
+  more: TreeClock,
+  clock: TreeClock,
+) -> Bool {
   if is_at_most(was, clock) and is_at_most(more, clock) {
-    now == no_receipts
+    now == nothing_salvaged
   } else {
     is_maximum(now, was, more)
   }
@@ -224,24 +230,24 @@ pub spec fn is_outcome(
   match outcome {
     :accepted(handover) => body == :handover(handover)
       and was.is_at(handover.to)
-      and not can_tell_spent(merged, was.receipts, handover)
+      and not can_tell_spent(merged, was.salvaged, handover)
       and is_union(now.slice, was.slice, handover.slice)
       and is_raised_within(now.replica.clock, merged, now.slice)
       and shows_spent(now.replica.clock, handover)
-      and are_kept(now.receipts, was.receipts, handover.receipts, now.replica.clock)
+      and is_salvage_of(now.salvaged, was.salvaged, handover.salvaged, now.replica.clock)
     :returned(handover) => was.phase is :leaving(_)
       and handover.slice == was.slice
       and handover.clock == merged
-      and handover.receipts == was.receipts
+      and handover.salvaged == was.salvaged
       and now.slice is :empty
       and now.replica.clock == merged
-      and now.receipts == was.receipts
+      and now.salvaged == was.salvaged
     :nothing | :repeated(_) =>
-      now.slice == was.slice and now.replica.clock == merged and now.receipts == was.receipts
+      now.slice == was.slice and now.replica.clock == merged and now.salvaged == was.salvaged
   }
 }
 
-// A device's clock once it has heard a message, and before it records any receipt.
+// A device's clock once it has heard a message, and before it records that it accepted a slice.
 pub spec fn merged_clock(
   outcome: Outcome,
   was: Device,
@@ -286,7 +292,7 @@ pub fn Device.receive(edit self, message: Message) -> Reaction {
       and (old self).is_at(handover.to)
       and old @phase is not :retired {
     (result.outcome is :accepted(_))
-      != can_tell_spent(maximum(old @replica.clock, message.replica.clock), old @receipts, handover)
+      != can_tell_spent(maximum(old @replica.clock, message.replica.clock), old @salvaged, handover)
   }
 
   @replica.merge(message.replica)
@@ -295,13 +301,13 @@ pub fn Device.receive(edit self, message: Message) -> Reaction {
   match message.body {
     :handover(handover) if @phase is not :retired => {
       outcome = @accept(handover)
-      Reaction { outcome, reply: @message(:receipt(message.sender)) }
+      Reaction { outcome, reply: @message(:acknowledgment(message.sender)) }
     }
     :seek_heir(_) if @phase is :active => Reaction { reply: @offer_to_inherit(message.sender) }
     :offer(_, point) if @phase is :leaving(_) => Reaction {
       outcome: :returned(@return_slice(point)),
     }
-    :gossip | :receipt(_) | :handover(_) | :seek_heir(_) | :offer(_, _) => Reaction {}
+    :gossip | :acknowledgment(_) | :handover(_) | :seek_heir(_) | :offer(_, _) => Reaction {}
   }
 }
 
@@ -310,23 +316,23 @@ fn Handover.is_spent(self, clock: TreeClock) -> Bool { clock.is_ahead_of(@clock,
 fn Device.accept(edit self, handover: Handover) -> Outcome {
   proved require @phase is not :retired
 
-  if handover.is_spent(@replica.clock) or handover.is_spent(@receipts) {
+  if handover.is_spent(@replica.clock) or handover.is_spent(@salvaged) {
     return :repeated(handover)
   }
 
   @slice = @slice.union(handover.slice)
   if @phase is :waiting { @phase = :active }
-  @replica.record_receipt(handover.slice, @slice)
-  @keep_receipts(handover.receipts)
+  @replica.record_acceptance(handover.slice, @slice)
+  @salvage(handover.salvaged)
   :accepted(handover)
 }
 
-// They're dropped once this device's own clock shows all that they do.
-fn Device.keep_receipts(edit self, more: TreeClock) {
-  claim are_kept(@receipts, old @receipts, more, @replica.clock)
+// The salvaged clock is dropped once this device's own shows all that it does.
+fn Device.salvage(edit self, more: TreeClock) {
+  claim is_salvage_of(@salvaged, old @salvaged, more, @replica.clock)
 
-  all = @receipts.merge(more)
-  @receipts = if all.is_covered_by(@replica.clock) { no_receipts } else { all }
+  all = @salvaged.merge(more)
+  @salvaged = if all.is_covered_by(@replica.clock) { nothing_salvaged } else { all }
 }
 
 // A return that arrives while its address is changing hands finds nobody, and may not be sent
@@ -346,7 +352,7 @@ fn Device.return_slice(edit self, heir: Digits) -> Handover {
     to: :holder(heir),
     slice: @slice,
     clock: @replica.clock,
-    receipts: @receipts,
+    salvaged: @salvaged,
   }
 
   @slice = :empty
@@ -356,18 +362,18 @@ fn Device.return_slice(edit self, heir: Digits) -> Handover {
 }
 
 // What a lab keeps of a device that it destroys, so that the slice can be reclaimed.
-pub data Remains { slice: Slice, clock: TreeClock, receipts: TreeClock }
+pub data Remains { slice: Slice, clock: TreeClock, salvaged: TreeClock }
 
 pub fn Device.remains(self) -> Remains {
-  Remains { slice: @slice, clock: @replica.clock, receipts: @receipts }
+  Remains { slice: @slice, clock: @replica.clock, salvaged: @salvaged }
 }
 
-// How a reclaim changes a device. `merged` is the destroyed device's clock and its receipts.
+// How a reclaim changes a device. `merged` is the merge of the destroyed device's two clocks.
 pub spec fn is_reclaim(was: Device, remains: Remains, merged: TreeClock, now: Device) -> Bool {
   is_union(now.slice, was.slice, remains.slice)
     and is_raised_within(now.replica.clock, was.replica.clock, now.slice)
     and not is_ahead(remains.clock, now.replica.clock, remains.slice)
-    and are_kept(now.receipts, was.receipts, merged, now.replica.clock)
+    and is_salvage_of(now.salvaged, was.salvaged, merged, now.replica.clock)
 }
 
 // Takes over a destroyed device's slice. This device must have seen each edit whose mark is in that
@@ -376,13 +382,13 @@ pub spec fn is_reclaim(was: Device, remains: Remains, merged: TreeClock, now: De
 pub fn Device.reclaim(edit self, remains: Remains) {
   require @phase is :active
   proved require is_tidy(remains.slice)
-  claim is_reclaim(old self, remains, maximum(remains.clock, remains.receipts), self)
+  claim is_reclaim(old self, remains, maximum(remains.clock, remains.salvaged), self)
   claim @name == old @name and @outbox == old @outbox and @replica.edits == old @replica.edits
   claim if @slice is :whole { @replica.clock is :flat(_) }
 
   @slice = @slice.union(remains.slice)
   @replica.catch_up(remains.clock, remains.slice, @slice)
-  @keep_receipts(remains.clock.merge(remains.receipts))
+  @salvage(remains.clock.merge(remains.salvaged))
 }
 
 fn Device.message(self, take body: Body) -> Message {

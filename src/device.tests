@@ -27,11 +27,11 @@ test "a clone gets half of its parent's slice, and its settings" {
   expect parent.slice.intervals() == ["0.0*"]
   expect child.set("locale", "de") is none and child.clone(2) is none
 
-  receipt = child.reply_to(parent.next_message())
+  acknowledgment = child.reply_to(parent.next_message())
   expect child.slice.intervals() == ["0.1*"]
   expect child.replica.values().get("locale") == ["fr"]
 
-  _ = parent.receive(receipt)
+  _ = parent.receive(acknowledgment)
   expect parent.outbox.is_empty()
 }
 
@@ -55,7 +55,7 @@ test "a repeated handover doesn't restore a part that has been given on" {
   expect child.slice.intervals() == ["0.10*"] and grandchild.slice.intervals() == ["0.11*"]
 }
 
-test "gossip does for a receipt that was lost" {
+test "gossip does for an acknowledgment that was lost" {
   var parent = Device.first(0, timing)
   var child = parent.child(1)
   _ = child.receive(parent.next_message())
@@ -249,6 +249,6 @@ test "a return that a destroyed device had accepted is a repeat to each later ho
   // Once every slice is back, the device's own clock is enough.
   _ = first.receive(next.leave_to(edit first))
   _ = first.receive(owner.leave_to(edit first))
-  expect first.slice == :whole and first.receipts == no_receipts
+  expect first.slice == :whole and first.salvaged == nothing_salvaged
   expect first.receive(returning).outcome is :repeated(_)
 }

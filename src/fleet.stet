@@ -2,7 +2,7 @@
 // can lose, delay, repeat or misdeliver any message, and leave any device silent for any time.
 import ./clock { is_at_most, maximum }
 import ./device {
-  Device, Handover, Message, Name, Outcome, Remains, Timing, merged_clock, no_receipts,
+  Device, Handover, Message, Name, Outcome, Remains, Timing, merged_clock, nothing_salvaged,
 }
 import ./edits { Edit, reaches }
 import ./history {
@@ -61,7 +61,7 @@ pub type Fleet {
   // Whoever has the whole line has a clock of one counter, and keeps no other.
   claim every _, device in @devices {
     if device.slice is :whole {
-      device.replica.clock is :flat(_) and device.receipts == no_receipts
+      device.replica.clock is :flat(_) and device.salvaged == nothing_salvaged
     }
   }
   // The ledger is sound, and it's about these devices and messages.
@@ -92,7 +92,7 @@ pub proof fn nothing_is_left_behind(fleet: Fleet, name: Name) {
   require fleet.devices.has(name)
   require every point: Point { has_point(fleet.devices[name].slice, point) }
   claim fleet.devices[name].replica.clock is :flat(_)
-  claim fleet.devices[name].receipts == no_receipts
+  claim fleet.devices[name].salvaged == nothing_salvaged
 
   slice.tidy_is_whole(fleet.devices[name].slice)
 }
@@ -307,10 +307,10 @@ pub fn Fleet.deliver(edit self, id: MessageId, name: Name) -> Delivery {
   Delivery { outcome: reaction.outcome, reply }
 }
 
-// Destroys a device, along with any slice that it still has.
+// Removes a device and keeps nothing of it, so any slice that it still has is stranded for good.
 pub fn Fleet.discard(edit self, name: Name) { _ = @devices.swap_remove(name) }
 
-// Discards a device, but keeps what it takes to reclaim its slice, if it has one.
+// Removes a device but keeps its remains, so that its slice can be reclaimed, if it has one.
 pub fn Fleet.destroy(edit self, name: Name) {
   require @devices.has(name)
   claim not @devices.has(name) and @remains.has(name) == (old @devices[name].slice is not :empty)
@@ -326,7 +326,8 @@ pub spec fn Fleet.is_caught_up(self, slice: Slice) -> Bool {
   has_seen_all_in(slice, @history.seen_by_device[first_name], @history.edits)
 }
 
-// A quick test for `is_caught_up`. If it's false, the first device may have missed only receipts.
+// A quick test for `is_caught_up`. If it's false, the first device may have missed only events
+// that record a slice being accepted.
 pub fn Fleet.has_heard_the_last_of(self, name: Name) -> Bool {
   require @remains.has(name) and @devices.has(first_name)
   claim if result { @is_caught_up(@remains[name].slice) }
@@ -371,7 +372,7 @@ pub fn Fleet.reclaim(edit self, name: Name) {
     @history.seen_by_device[first_name],
     device.replica.clock,
   )
-  spec merged = maximum(remains.clock, remains.receipts)
+  spec merged = maximum(remains.clock, remains.salvaged)
   proof ledger.reclaiming_is_sound(@ledger, was, name, remains, merged, device)
   @ledger = proof_only(@ledger.after_reclaim(name, device))
   _ = @remains.swap_remove(name)

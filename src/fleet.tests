@@ -20,7 +20,7 @@ type Trial {
 }
 
 fn Trial.step(edit self) {
-  name = @rng.choice(@fleet.devices.keys()) else panic("the first device is never discarded")
+  name = @rng.choice(@fleet.devices.keys()) else panic("the first device is never destroyed")
   match @rng.below(100) {
     0..=4 => @clone(name)
     5..=16 => @set(name)
@@ -28,9 +28,9 @@ fn Trial.step(edit self) {
     22..=51 => @send(@fleet.tick(name), name)
     52..=74 => if @rng.choice(copy @handovers) is some(id) { @deliver_to_address(id) }
     75..=89 => if @rng.choice(@fleet.mail.keys()) is some(id) { @deliver(id, name) }
-    90 => @discard(name)
+    90 => @destroy(name)
     91..=93 => if @rng.choice(@fleet.remains.keys()) is some(gone) { @reclaim(gone) }
-    else => if @fleet.devices[name].is_finished() { @discard(name) }
+    else => if @fleet.devices[name].is_finished() { @destroy(name) }
   }
 }
 
@@ -53,7 +53,7 @@ fn Trial.set(edit self, name: Name) {
   @edits.push(ModelEdit { made, seen })
 }
 
-fn Trial.discard(edit self, name: Name) {
+fn Trial.destroy(edit self, name: Name) {
   if name == first_name { return }
   @unowned.push(@fleet.devices[name].slice)
   @fleet.destroy(name)

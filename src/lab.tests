@@ -119,8 +119,8 @@ fn Lab.pass_message(edit self, sender: Name, receiver: Name) -> MessageId? {
 
 fn Lab.start_clone(edit self, parent: Name, clone: Name) {
   @clone(parent)
-  receipt = @pass_message(parent, clone) else panic("a clone answers its handover")
-  _ = @fleet.deliver(receipt, parent)
+  acknowledgment = @pass_message(parent, clone) else panic("a clone answers its handover")
+  _ = @fleet.deliver(acknowledgment, parent)
 }
 
 test "two rivals are a conflict, which is reported once" {

@@ -2,13 +2,13 @@
 // step would write down, and no device has one. Each step has a lemma that it keeps `is_sound`.
 import ./clock { TreeClock, count_at, is_ahead, is_at_most, is_maximum, is_raised_within, maximum }
 import ./device {
-  Address, Device, Handover, Message, Outcome, Remains, are_kept, can_tell_spent, is_outcome,
-  is_reclaim, no_receipts, shows_spent,
+  Address, Device, Handover, Message, Outcome, Remains, is_salvage_of, can_tell_spent, is_outcome,
+  is_reclaim, nothing_salvaged, shows_spent,
 }
 import ./point { Point, point_at }
 import ./slice { Slice, are_apart, has_point, is_union }
 
-pub data Member { slice: Slice, clock: TreeClock, receipts: TreeClock }
+pub data Member { slice: Slice, clock: TreeClock, salvaged: TreeClock }
 
 pub spec data Ledger {
   members: List<Member>,      // every device that there has been, by name, as it last was
@@ -26,7 +26,7 @@ pub spec fn Ledger.is_sound(self) -> Bool {
   @has_no_overlap()
     and @has_no_gap()
     and @has_current_owners()
-    and @has_true_receipts()
+    and @has_true_salvage()
     and @knows_what_is_spent()
 }
 
@@ -58,10 +58,10 @@ pub spec fn Ledger.has_current_owners(self) -> Bool {
   }
 }
 
-// Receipts only show events that have happened.
-pub spec fn Ledger.has_true_receipts(self) -> Bool {
-  (every member in @members { is_at_most(member.receipts, @peak) })
-    and every handover in @handovers { is_at_most(handover.receipts, @peak) }
+// A salvaged clock only shows events that have happened.
+pub spec fn Ledger.has_true_salvage(self) -> Bool {
+  (every member in @members { is_at_most(member.salvaged, @peak) })
+    and every handover in @handovers { is_at_most(handover.salvaged, @peak) }
 }
 
 // Whoever a spent handover could be delivered to, now or later, can tell that it's spent.
@@ -71,12 +71,12 @@ pub spec fn Ledger.knows_what_is_spent(self) -> Bool {
       :device(name) => 0 <= name < @members.size and shows_spent(@members[name].clock, spent)
       :holder(point) => (every member in @members {
         if has_point(member.slice, point_at(point)) {
-          can_tell_spent(member.clock, member.receipts, spent)
+          can_tell_spent(member.clock, member.salvaged, spent)
         }
       })
         and every open in @handovers {
           if @is_open(open) and has_point(open.slice, point_at(point)) {
-            can_tell_spent(open.clock, open.receipts, spent)
+            can_tell_spent(open.clock, open.salvaged, spent)
           }
         }
     }
@@ -93,14 +93,14 @@ pub spec fn Ledger.is_at(self, name: Int, address: Address) -> Bool {
 pub spec fn Ledger.lists_device(self, device: Device) -> Bool {
   0 <= device.name < @members.size
     and @members[device.name]
-      == Member { slice: device.slice, clock: device.replica.clock, receipts: device.receipts }
+      == Member { slice: device.slice, clock: device.replica.clock, salvaged: device.salvaged }
     and every sending in device.outbox { @handovers.has(sending.handover) }
 }
 
 pub spec fn Ledger.lists_remains(self, name: Int, remains: Remains) -> Bool {
   0 <= name < @members.size
     and @members[name]
-      == Member { slice: remains.slice, clock: remains.clock, receipts: remains.receipts }
+      == Member { slice: remains.slice, clock: remains.clock, salvaged: remains.salvaged }
 }
 
 pub spec fn Ledger.lists_message(self, message: Message) -> Bool {
@@ -112,7 +112,7 @@ pub spec fn first_ledger() -> Ledger {
   claim result.is_sound()
 
   Ledger {
-    members: [Member { slice: :whole, clock: :flat(0), receipts: no_receipts }],
+    members: [Member { slice: :whole, clock: :flat(0), salvaged: nothing_salvaged }],
     handovers: [],
     peak: :flat(0),
   }
@@ -121,7 +121,7 @@ pub spec fn first_ledger() -> Ledger {
 pub spec fn Ledger.with_newcomer(self) -> Ledger {
   Ledger {
     ..self,
-    members: @members + [Member { slice: :empty, clock: :flat(0), receipts: no_receipts }],
+    members: @members + [Member { slice: :empty, clock: :flat(0), salvaged: nothing_salvaged }],
   }
 }
 
@@ -171,15 +171,15 @@ pub proof fn giving_is_sound(ledger: Ledger, name: Int, kept: Slice, handover: H
   require is_union(ledger.members[name].slice, kept, handover.slice)
     and are_apart(kept, handover.slice)
   require handover.clock == ledger.members[name].clock
-  require handover.receipts == ledger.members[name].receipts
+  require handover.salvaged == ledger.members[name].salvaged
   claim ledger.with_handover(name, kept, handover).is_sound()
   claim ledger.is_open(handover)
 }
 
-pub spec fn Ledger.with_receipts(self, name: Int, receipts: TreeClock) -> Ledger {
+pub spec fn Ledger.with_salvaged(self, name: Int, salvaged: TreeClock) -> Ledger {
   require 0 <= name < @members.size
 
-  Ledger { ..self, members: @members.with_item_at(name, Member { ..@members[name], receipts }) }
+  Ledger { ..self, members: @members.with_item_at(name, Member { ..@members[name], salvaged }) }
 }
 
 pub proof fn accepting_is_sound(
@@ -188,31 +188,31 @@ pub proof fn accepting_is_sound(
   handover: Handover,
   slice: Slice,
   clock: TreeClock,
-  receipts: TreeClock,
+  salvaged: TreeClock,
 ) {
   require ledger.is_sound() and 0 <= name < ledger.members.size
   require ledger.handovers.has(handover) and ledger.is_at(name, handover.to)
   require is_at_most(handover.clock, ledger.members[name].clock)
-  require not can_tell_spent(ledger.members[name].clock, ledger.members[name].receipts, handover)
+  require not can_tell_spent(ledger.members[name].clock, ledger.members[name].salvaged, handover)
   require is_union(slice, ledger.members[name].slice, handover.slice)
   require is_raised_within(clock, ledger.members[name].clock, slice)
     and shows_spent(clock, handover)
-  require are_kept(receipts, ledger.members[name].receipts, handover.receipts, clock)
+  require is_salvage_of(salvaged, ledger.members[name].salvaged, handover.salvaged, clock)
   claim ledger.is_open(handover)
-  claim ledger.with_member(name, slice, clock).with_receipts(name, receipts).is_sound()
-  claim if slice is :whole { receipts == no_receipts }
+  claim ledger.with_member(name, slice, clock).with_salvaged(name, salvaged).is_sound()
+  claim if slice is :whole { salvaged == nothing_salvaged }
 
   was = ledger.members[name]
-  next = ledger.with_member(name, slice, clock).with_receipts(name, receipts)
+  next = ledger.with_member(name, slice, clock).with_salvaged(name, salvaged)
   prove every other in ledger.handovers {
     next.is_open(other) == (ledger.is_open(other) and other != handover)
   }
 
   // The new owner can tell all that it, or the old owner, could.
   prove every spent in ledger.handovers {
-    if can_tell_spent(was.clock, was.receipts, spent)
-        or can_tell_spent(handover.clock, handover.receipts, spent) {
-      can_tell_spent(clock, receipts, spent)
+    if can_tell_spent(was.clock, was.salvaged, spent)
+        or can_tell_spent(handover.clock, handover.salvaged, spent) {
+      can_tell_spent(clock, salvaged, spent)
     }
   }
 
@@ -232,7 +232,7 @@ pub spec fn Ledger.after_delivery(
   informed = @with_member(now.name, @members[now.name].slice, merged)
   match outcome {
     :accepted(_) => informed.with_member(now.name, now.slice, now.replica.clock)
-      .with_receipts(now.name, now.receipts)
+      .with_salvaged(now.name, now.salvaged)
     :returned(handover) => informed.with_handover(now.name, :empty, handover)
     :nothing | :repeated(_) => informed
   }
@@ -265,16 +265,16 @@ pub proof fn delivery_is_sound(
   claim next.is_sound() and next.follows(ledger, now.name)
   claim next.lists_device(now) and is_at_most(now.replica.clock, next.peak)
   claim if message.body is :handover(handover) and was.is_at(handover.to) {
-    can_tell_spent(merged, was.receipts, handover) != ledger.is_open(handover)
+    can_tell_spent(merged, was.salvaged, handover) != ledger.is_open(handover)
   }
 
-  claim if outcome is :accepted(_) and now.slice is :whole { now.receipts == no_receipts }
+  claim if outcome is :accepted(_) and now.slice is :whole { now.salvaged == nothing_salvaged }
 
   new_clock_is_sound(ledger, was.name, merged)
   informed = ledger.with_member(was.name, was.slice, merged)
   match outcome {
     :accepted(handover) =>
-      accepting_is_sound(informed, was.name, handover, now.slice, now.replica.clock, now.receipts)
+      accepting_is_sound(informed, was.name, handover, now.slice, now.replica.clock, now.salvaged)
     :returned(handover) => giving_is_sound(informed, was.name, :empty, handover)
     :nothing | :repeated(_) => {}
   }
@@ -285,7 +285,7 @@ pub spec fn Ledger.after_reclaim(self, gone: Int, now: Device) -> Ledger {
 
   members = @members.with_item_at(gone, Member { ..@members[gone], slice: :empty })
   Ledger { ..self, members }.with_member(now.name, now.slice, now.replica.clock)
-    .with_receipts(now.name, now.receipts)
+    .with_salvaged(now.name, now.salvaged)
 }
 
 pub proof fn reclaiming_is_sound(
@@ -297,20 +297,20 @@ pub proof fn reclaiming_is_sound(
   now: Device,
 ) {
   require ledger.is_sound() and ledger.lists_device(was) and ledger.lists_remains(gone, remains)
-  require is_maximum(merged, remains.clock, remains.receipts)
+  require is_maximum(merged, remains.clock, remains.salvaged)
   require gone != was.name and now.name == was.name and is_reclaim(was, remains, merged, now)
 
   claim ledger.after_reclaim(gone, now).is_sound()
-  claim if now.slice is :whole { now.receipts == no_receipts }
+  claim if now.slice is :whole { now.salvaged == nothing_salvaged }
 
   next = ledger.after_reclaim(gone, now)
   prove every handover in ledger.handovers { next.is_open(handover) == ledger.is_open(handover) }
 
   // The new owner can tell all that it, or the destroyed device, could.
   prove every spent in ledger.handovers {
-    if can_tell_spent(was.replica.clock, was.receipts, spent)
-        or can_tell_spent(remains.clock, remains.receipts, spent) {
-      can_tell_spent(now.replica.clock, now.receipts, spent)
+    if can_tell_spent(was.replica.clock, was.salvaged, spent)
+        or can_tell_spent(remains.clock, remains.salvaged, spent) {
+      can_tell_spent(now.replica.clock, now.salvaged, spent)
     }
   }
 

@@ -55,18 +55,18 @@ pub fn Replica.set(edit self, owned: Slice, setting: Str, value: Str) -> Edit? {
   made
 }
 
-// Records an event in a slice that has just been received, and then simplifies the clock over all
+// Records an event in a slice that has just been accepted, and then simplifies the clock over all
 // that's now owned.
-pub fn Replica.record_receipt(edit self, received: Slice, owned: Slice) {
-  proved require is_tidy(received) and received is not :empty
+pub fn Replica.record_acceptance(edit self, accepted: Slice, owned: Slice) {
+  proved require is_tidy(accepted) and accepted is not :empty
   proved require every point: Point {
-    if has_point(received, point) { has_point(owned, point) }
+    if has_point(accepted, point) { has_point(owned, point) }
   }
 
-  claim is_raised_within(@clock, old @clock, owned) and is_ahead(@clock, old @clock, received)
+  claim is_raised_within(@clock, old @clock, owned) and is_ahead(@clock, old @clock, accepted)
   claim @edits == old @edits
 
-  advanced = @clock.advance(received) else panic("a slice that's handed over is never empty")
+  advanced = @clock.advance(accepted) else panic("a slice that's handed over is never empty")
   @clock = advanced.simplify(owned)
 }
 

@@ -171,7 +171,7 @@ fn Script.receiver(self, address: Address) -> Name? {
 fn Script.deliver(edit self, envelope: Envelope) {
   name = @receiver(envelope.to) else return @output.push("nobody receives it")
   delivery = @fleet.deliver(envelope.id, name)
-  if delivery.reply is some(receipt) { @fleet.forget(receipt) }
+  if delivery.reply is some(acknowledgment) { @fleet.forget(acknowledgment) }
   action = match delivery.outcome {
     :nothing => "hears from {@emulators[@fleet.mail[envelope.id].sender].word}"
     :accepted(handover) => {
