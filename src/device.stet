@@ -122,15 +122,8 @@ pub fn Device.clone(edit self, name: Name) -> Cloning? {
 
   if @phase is not :active { return none }
   (kept, given) = @slice.split()
-  handover = Handover {
-    to: :device(name),
-    slice: given,
-    clock: @replica.clock,
-    salvaged: @salvaged,
-  }
-
   @slice = kept
-  @outbox.push(Sending { handover, rounds_left: @timing.patience })
+  handover = @begin_handover(:device(name), given)
   child = Device {
     name,
     phase: :waiting,
@@ -258,25 +251,30 @@ pub spec fn merged_clock(
   maximum(was.replica.clock, message.replica.clock)
 }
 
+spec fn merges_then_acts(outcome: Outcome, was: Device, message: Message, now: Device) -> Bool {
+  merged = merged_clock(outcome, was, message, now)
+  is_maximum(merged, was.replica.clock, message.replica.clock)
+    and is_outcome(outcome, was, message.body, merged, now)
+}
+
 // It's safe to give any device any message that has been sent, at any time and any number of times.
 pub fn Device.receive(edit self, message: Message) -> Reaction {
-  claim is_maximum(
-    merged_clock(result.outcome, old self, message, self),
-    old @replica.clock,
-    message.replica.clock,
-  )
-  claim is_outcome(
-    result.outcome,
-    old self,
-    message.body,
-    merged_clock(result.outcome, old self, message, self),
-    self,
-  )
-  claim if old @replica.clock is :flat(_)
-      and is_at_most(message.replica.clock, old @replica.clock) {
-    result.outcome is :accepted(_) or @replica.clock == old @replica.clock
+  // The device learns all that the sender had seen, whoever the message was for. Apart from that,
+  // its slice and clocks only change as the outcome says.
+  claim is_merge(@replica.edits, old @replica, message.replica)
+  claim merges_then_acts(result.outcome, old self, message, self)
+  claim @name == old @name
+
+  // A handover that reaches its address is accepted unless the device has retired, or can tell that
+  // it's spent.
+  claim if message.body is :handover(handover)
+      and (old self).is_at(handover.to)
+      and old @phase is not :retired {
+    (result.outcome is :accepted(_))
+      != can_tell_spent(maximum(old @replica.clock, message.replica.clock), old @salvaged, handover)
   }
 
+  // It begins no handover but the one that it reports, and a reply carries its latest replica.
   claim every sending in @outbox {
     (old @outbox).has(sending) or result.outcome == :returned(sending.handover)
   }
@@ -285,14 +283,11 @@ pub fn Device.receive(edit self, message: Message) -> Reaction {
     reply.replica == @replica and reply.body is not :handover(_)
   }
 
-  claim is_merge(@replica.edits, old @replica, message.replica)
-  claim @name == old @name
+  // Getting the whole line back makes its clock one counter, and old news leaves it so.
   claim if result.outcome is :accepted(_) and @slice is :whole { @replica.clock is :flat(_) }
-  claim if message.body is :handover(handover)
-      and (old self).is_at(handover.to)
-      and old @phase is not :retired {
-    (result.outcome is :accepted(_))
-      != can_tell_spent(maximum(old @replica.clock, message.replica.clock), old @salvaged, handover)
+  claim if old @replica.clock is :flat(_)
+      and is_at_most(message.replica.clock, old @replica.clock) {
+    result.outcome is :accepted(_) or @replica.clock == old @replica.clock
   }
 
   @replica.merge(message.replica)
@@ -345,18 +340,19 @@ fn Device.offer_to_inherit(edit self, leaver: Name) -> Message {
   @message(:offer(leaver, first))
 }
 
-fn Device.return_slice(edit self, heir: Digits) -> Handover {
+fn Device.return_slice(edit self, take heir: Digits) -> Handover {
   proved require @phase is :leaving(_)
 
-  handover = Handover {
-    to: :holder(heir),
-    slice: @slice,
-    clock: @replica.clock,
-    salvaged: @salvaged,
-  }
-
-  @slice = :empty
+  given = replace(edit @slice, :empty)
   @phase = :retired
+  @begin_handover(:holder(heir), given)
+}
+
+// Starts to send a slice that this device has just given up.
+fn Device.begin_handover(edit self, take to: Address, take slice: Slice) -> Handover {
+  proved require is_tidy(slice) and slice is not :empty
+
+  handover = Handover { to, slice, clock: @replica.clock, salvaged: @salvaged }
   @outbox.push(Sending { handover, rounds_left: @timing.patience })
   handover
 }
