@@ -53,8 +53,9 @@ type Aligned { trunk: Frozen<Trunk>, crown: TreeClock, added_branches: Int }
 
 spec fn Aligned.clock(self) -> TreeClock { :trunk(@trunk, @crown) }
 
-// This takes no time if the clock starts with a trunk that has the path.
-fn TreeClock.aligned_to(self, path: Frozen<Digits>) -> Aligned {
+// This takes no time if the clock starts with a trunk that has the path. That's the usual case, so
+// it's inline, as is `align`.
+inline fn TreeClock.aligned_to(self, path: Frozen<Digits>) -> Aligned {
   claim result.trunk.path == path and has_same_counts(result.clock(), self)
   claim result.crown is :flat(_) or leaf_count(result.clock()) <= leaf_count(self)
   claim every point: Point {
@@ -113,7 +114,7 @@ pub fn TreeClock.narrowed_to(self, path: [u8]) -> TreeClock {
 fn either_has_trunk(a: TreeClock, b: TreeClock) -> Bool { a is :trunk(_, _) or b is :trunk(_, _) }
 
 // Aligns two clocks to the path of a trunk that one of them starts with.
-fn align(a: TreeClock, b: TreeClock) -> (Aligned, Aligned) {
+inline fn align(a: TreeClock, b: TreeClock) -> (Aligned, Aligned) {
   proved require either_has_trunk(a, b)
 
   path = match (a, b) {
