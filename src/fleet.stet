@@ -161,7 +161,10 @@ pub fn Fleet.clone(edit self, parent: Name) -> NewClone? {
   @ledger = proof_only(@ledger.with_handover(parent, kept, cloning.handover))
   proof ledger.newcomer_is_sound(@ledger)
   @ledger = proof_only(@ledger.with_newcomer())
+
+  // A new clone has seen nothing, and holds nothing.
   prove is_exact(cloning.child.replica.clock, [], @history.edits)
+  prove accounts_for(cloning.child.replica.edits, [], @history.edits)
   @history = proof_only(@history.with_newcomer())
   @devices[name] = cloning.child
   @next_name += 1
