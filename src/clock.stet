@@ -117,7 +117,7 @@ pub fn TreeClock.is_ahead_of(self, other: TreeClock, slice: Slice) -> Bool {
 
 // --- Merge ---
 
-// Returns the clock that has seen just what these two have.
+// Returns the clock that has seen just what these two have. The paper calls this "join".
 pub fn TreeClock.merge(self, other: TreeClock) -> TreeClock {
   claim is_maximum(result, self, other)
   claim if self is :flat(_) and is_at_most(other, self) { result == self }
@@ -255,8 +255,7 @@ fn Cost.plus(self, added_branches: Int, depth: Int) -> Cost {
   Cost { added_branches: @added_branches + added_branches, depth: @depth + depth }
 }
 
-// Raises the interval of the slice that costs least, or returns none if the slice is empty. The
-// paper calls this "grow" too.
+// Raises the interval of the slice that costs least, or returns none if the slice is empty.
 fn TreeClock.grow(self, owned: Slice) -> Growth? {
   claim if result is some(growth) {
     is_raised_within(growth.clock, self, owned) and is_ahead(growth.clock, self, owned)

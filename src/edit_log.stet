@@ -116,6 +116,7 @@ fn EditLog.update_index(edit self) {
   })
 
   for number in @indexed..@entries.size {
+    // A point's marks only go up, so each edit is the newest so far at its point.
     invariant lists_newest(@newest_by_point, @entries[..number])
 
     @newest_by_point.put(@entries[number].made.mark.digits, number)
