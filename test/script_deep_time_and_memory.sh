@@ -71,7 +71,7 @@ fi
 # Takes a lab's name, and the checksum of its output.
 check() {
   sum=$("write_$1" | (ulimit -t 20 && STET_MEMORY=4G "$PROGRAM" --script) | md5sum)
-  [ "$sum" = "$2  -" ] || { echo "$1: the output is wrong or cut short. See the top of $0"; code=1; }
+  [ "$sum" = "$2  -" ] || { echo "$1: the output is wrong or cut short. See $0"; code=1; }
 }
 
 code=0

@@ -1,6 +1,6 @@
 #!/bin/sh
-# Checks how scripts of up to 100,000 lines end, in the built program, $PROGRAM. First come busy labs
-# whose commands are drawn at random, and then labs that each take one thing to an extreme.
+# Checks how scripts of up to 100,000 lines end, in the built program, $PROGRAM. First come busy
+# labs whose commands are drawn at random, and then labs that each take one thing to an extreme.
 set -eu
 random=$(cat "$(dirname "$0")/random.awk")
 
